@@ -1,0 +1,34 @@
+// What a log is made of: robots, floor squares and the things that happen to them.
+
+// A position in the log's list of robot names.
+pub type Robot = distinct Int
+
+pub data Square { x: i32, y: i32 }
+
+pub Square is Shown {
+  fn text(self) -> Text { "({@x},{@y})" }
+}
+
+pub type Action =
+  | request(Square)
+  | grant(Square)
+  | release(Square)
+  | rescue(Square?)  // The square is where the robot was set down, if it stayed on the floor.
+
+// The square that the action names.
+pub fn Action.square(self) -> Square? {
+  match self {
+    :request(square) | :grant(square) | :release(square) => square
+    :rescue(set_down) => set_down
+  }
+}
+
+// `line` is the event's line number in the log, so no two events share one.
+pub data Event { time: Moment, line: Int, robot: Robot, action: Action }
+
+pub data Names { by_robot: List<Text> }
+
+pub fn Names.of(self, robot: Robot) -> Str { @by_robot[Int(robot)] }
+
+// The events are in order of time, and those with the same time are in the order of their lines.
+pub data Evidence { events: List<Event>, names: Names }

@@ -1,0 +1,64 @@
+// The gridlock command. This is the only module that reads or prints.
+import cli
+import io
+import system
+import ./events { Evidence }
+import ./reading
+
+// Rebuilds warehouse robot traffic jams from a log of floor square requests.
+data Options { command: Command }
+
+Options is cli.Cli { command as "COMMAND" }
+
+type Command =
+  | report(log: cli.FileOrDash)  // sum up the log
+
+table Exit    | code: u8 {
+  clean       | 0
+  bad_input   | 2
+  output_lost | 3
+}
+
+data Failure { exit: Exit, message: Text }
+
+fn read_evidence(log: cli.FileOrDash) -> Evidence {
+  var reader = reading.Reader.new()
+  {
+    io.reader_or_stdin(log.path()).each_line(line => reader.add_line(line))
+    reader.finish()
+  } catch e {
+    message = match e {
+      reading.InvalidLine(invalid) => "line {invalid.line}: {invalid.problem.message()}"
+      io.Error(error) => "{error}"
+    }
+
+    fail Failure { exit: :bad_input, message }
+  }
+}
+
+fn print(text: Str) {
+  io.with_stdout(add => add(text)) catch e {
+    fail Failure { exit: :output_lost, message: "the output is incomplete: {e}" }
+  }
+}
+
+fn run(command: Command) -> Exit {
+  match command {
+    :report(log) => {
+      evidence = read_evidence(log)
+      robots = evidence.names.by_robot.size.with_noun("robot")
+      print("{evidence.events.size.with_noun("event")} from {robots}\n")
+    }
+  }
+
+  :clean
+}
+
+fn main() -> u8 {
+  options = cli.read<Options>("gridlock") catch e { return cli.report(e) }
+  exit = run(options.command) catch failure {
+    return io.report(failure.exit.code, "gridlock: {system.unquoted_line(failure.message)}")
+  }
+
+  exit.code
+}

@@ -1,0 +1,35 @@
+// These tests run the real main on a simulated machine.
+import server/scenarios { CommandResult, run_command, start_command }
+
+const one_grant = "time,event,robot,x,y\r\n2027-01-05T08:00:00Z,grant,R1,0,0\r\n"
+
+fn with_tool(scene: fn()) {
+  scenarios.run(main, autostart: false, files: [("log.csv", one_grant)], scene)
+}
+
+fn refused(message: Str) -> CommandResult {
+  CommandResult { exit_code: 2, stderr: "gridlock: {message}\n" }
+}
+
+test "the log comes from a file or from standard input" with scenarios {
+  with_tool(() => {
+    expect run_command("report log.csv") == CommandResult { stdout: "1 event from 1 robot\n" }
+    expect run_command("report -", input: one_grant) == run_command("report log.csv")
+  })
+}
+
+test "a log that can't be read gives a reason and no report" with scenarios {
+  with_tool(() => {
+    expect run_command("report x") == refused("\"x\": no such file or folder")
+    expect run_command("report -", input: "{one_grant}2027-01-05T08:00:01Z,hop,R1,0,0")
+      == refused("line 3: the event must be request, grant, release or rescue")
+  })
+}
+
+test "a reader that goes away ends the tool with 141" with scenarios {
+  with_tool(() => {
+    process = start_command("report log.csv")
+    process.close_output()
+    expect process.wait_for_exit(1m) == 141
+  })
+}

@@ -1,0 +1,132 @@
+// Reads a log, which is CSV, into events. It stops at the first line that it can't understand,
+// because a skipped release or grant could make a standoff out of nothing.
+import csv
+import time
+import ./events { Action, Event, Evidence, Names, Robot, Square }
+
+pub type Problem =
+  | not_csv(csv.ErrorKind)
+  | no_header
+  | missing_column(Text)
+  | repeated_column(Text)
+  | wrong_cell_count(found: Int, expected: Int)
+  | bad_time
+  | bad_event
+  | bad_robot
+  | bad_square
+
+pub fn Problem.message(self) -> Text {
+  match self {
+    :not_csv(kind) => "{kind.message()}"
+    :no_header => "expected a header with the columns time, event, robot, x and y"
+    :missing_column(name) => "the header has no column named {name}"
+    :repeated_column(name) => "the header has more than one column named {name}"
+    :wrong_cell_count(found, expected) => "expected {expected} cells, but found {found}"
+    :bad_time => "the time must look like 2027-01-05T08:00:00Z"
+    :bad_event => "the event must be request, grant, release or rescue"
+    :bad_robot => "the robot needs a name, with no control characters"
+    :bad_square => "x and y must be whole numbers that fit in 32 bits"
+  }
+}
+
+pub data InvalidLine { line: Int, problem: Problem }
+
+// How many cells a row has, and where each one that we need is.
+data Columns { count: Int, time: Int, event: Int, robot: Int, x: Int, y: Int }
+
+fn find_column(header: [Text], name: Str) -> Int {
+  names = header.map(cell => cell.trim().lower_ascii())
+  if names.count(other => other == name) > 1 { fail Problem.repeated_column(name) }
+  names.find_where(other => other == name) else fail Problem.missing_column(name)
+}
+
+fn parse_header(header: [Text]) -> Columns {
+  Columns {
+    count: header.size,
+    time: find_column(header, "time"),
+    event: find_column(header, "event"),
+    robot: find_column(header, "robot"),
+    x: find_column(header, "x"),
+    y: find_column(header, "y"),
+  }
+}
+
+fn parse_coordinate(cell: Str) -> i32 {
+  number = cell.to_int() else fail Problem.bad_square
+  i32.of(number) else fail Problem.bad_square
+}
+
+fn parse_square(x: Str, y: Str) -> Square {
+  Square { x: parse_coordinate(x), y: parse_coordinate(y) }
+}
+
+fn parse_action(event: Str, x: Str, y: Str) -> Action {
+  match event {
+    "request" => :request(parse_square(x, y))
+    "grant" => :grant(parse_square(x, y))
+    "release" => :release(parse_square(x, y))
+    "rescue" if x.is_empty() and y.is_empty() => :rescue(none)
+    "rescue" => :rescue(parse_square(x, y))
+    else => fail Problem.bad_event
+  }
+}
+
+fn is_robot_name(name: Str) -> Bool {
+  not name.is_empty() and not name.chars.any(char => char.is_unsafe_to_print())
+}
+
+// Numbers the robots in the order that they first appear.
+fn number_robot(edit robots: Set<Text>, name: Str) -> Robot {
+  if robots.position(name) is some(position) { return Robot(position) }
+  if not is_robot_name(name) { fail Problem.bad_robot }
+  robot = Robot(robots.size)
+  robots.add(name)
+  robot
+}
+
+fn parse_event(row: [Text], line: Int, columns: Columns, edit robots: Set<Text>) -> Event {
+  if row.size != columns.count { fail Problem.wrong_cell_count(row.size, columns.count) }
+  Event {
+    time: time.parse(row[columns.time].trim()) else fail Problem.bad_time,
+    line,
+    robot: number_robot(edit robots, row[columns.robot].trim()),
+    action: parse_action(row[columns.event].trim(), row[columns.x].trim(), row[columns.y].trim()),
+  }
+}
+
+// Takes a log a line at a time, so that a whole shift's text never has to be in memory.
+pub type Reader {
+  rows: csv.LineReader,
+  columns: Columns? = none,
+  robots: Set<Text> = Set(),
+  events: List<Event> = [],
+}
+
+pub fn Reader.new() -> Reader { Reader { rows: csv.line_reader(',') } }
+
+pub fn Reader.add_line(edit self, line: [u8]) { @accept(@rows.add_line(line)) }
+
+fn Reader.accept(edit self, outcome: csv.LineResult) {
+  match outcome {
+    :need_input => {}
+    :invalid(kind) => fail InvalidLine { line: @rows.error_line(), problem: :not_csv(kind) }
+    :row => @add_row() catch problem { fail InvalidLine { line: @rows.line, problem } }
+  }
+}
+
+fn Reader.add_row(edit self) {
+  if @columns is some(columns) {
+    @events.push(parse_event(@rows.row, @rows.line, columns, edit @robots))
+  } else {
+    @columns = parse_header(@rows.row)
+  }
+}
+
+pub fn Reader.finish(take self) -> Evidence {
+  @accept(@rows.end())
+  if @columns is none { fail InvalidLine { line: 1, problem: :no_header } }
+
+  // A log that was merged from several controllers may be out of order.
+  @events.sort_by_int(event => event.time.micros())
+  Evidence { events: take @events, names: Names { by_robot: @robots.keys() } }
+}

@@ -1,0 +1,84 @@
+const header = "time,event,robot,x,y\n"
+
+fn read_all(text: [u8]) -> Evidence {
+  var reader = Reader.new()
+  for line in text.split('\n') { reader.add_line(line) }
+  reader.finish()
+}
+
+fn refusal(row: Str) -> Problem? {
+  _ = read_all("{header}{row}") catch e { return e.problem }
+  none
+}
+
+test "reads each kind of event" {
+  evidence = read_all("""
+    time,event,robot,x,y
+    1970-01-01T00:00:01Z,request,ann,1,-2
+    1970-01-01T00:00:02Z,grant,ann,1,-2
+    1970-01-01T00:00:03Z,release,bo,1,-2
+    1970-01-01T00:00:04Z,rescue,ann,,
+    1970-01-01T00:00:05.25Z,rescue,bo,1,-2
+    """)
+  square = Square { x: 1, y: -2 }
+  expect evidence.names.by_robot == ["ann", "bo"]
+  expect evidence.events == [
+    Event { time: Moment.from_ms(1000), line: 2, robot: Robot(0), action: :request(square) },
+    Event { time: Moment.from_ms(2000), line: 3, robot: Robot(0), action: :grant(square) },
+    Event { time: Moment.from_ms(3000), line: 4, robot: Robot(1), action: :release(square) },
+    Event { time: Moment.from_ms(4000), line: 5, robot: Robot(0), action: :rescue(none) },
+    Event { time: Moment.from_ms(5250), line: 6, robot: Robot(1), action: :rescue(square) },
+  ]
+}
+
+test "columns are found by name, and blank lines still count in line numbers" {
+  evidence = read_all("""
+    Y, X, note, Robot, Event, Time
+
+    2, 1,"slow, hot", ann, grant, 1970-01-01T00:00:00Z
+    """)
+  expect evidence.names.by_robot == ["ann"]
+  expect evidence.events[0].action == :grant(Square { x: 1, y: 2 })
+  expect evidence.events[0].line == 3
+}
+
+test "events are sorted by time, whatever its offset, and ties keep their order" {
+  evidence = read_all("""
+    time,event,robot,x,y
+    2027-01-05T08:00:09Z,grant,a,0,0
+    2027-01-05T09:00:05+01:00,grant,b,1,0
+    2027-01-05T08:00:05Z,release,b,1,0
+    1960-01-05T08:00:01Z,grant,c,2,0
+    """)
+  expect evidence.events.map(event => event.line) == [5, 3, 4, 2]
+}
+
+test "a line that can't be understood is refused" {
+  expect refusal("08:00:00,grant,a,0,0") == :bad_time
+  expect refusal("2027-01-05T08:00:00Z,teleport,a,0,0") == :bad_event
+  expect refusal("2027-01-05T08:00:00Z,grant, ,0,0") == :bad_robot
+  expect refusal("2027-01-05T08:00:00Z,grant,a\u{1b}[2J,0,0") == :bad_robot
+  expect refusal("2027-01-05T08:00:00Z,grant,a,,") == :bad_square
+  expect refusal("2027-01-05T08:00:00Z,rescue,a,1,") == :bad_square
+  expect refusal("2027-01-05T08:00:00Z,grant,a,0,2147483648") == :bad_square
+  expect refusal("2027-01-05T08:00:00Z,gra") == :wrong_cell_count(2, 5)
+  expect refusal("2027-01-05T08:00:00Z,grant,\"a,0,0") == :not_csv(:unclosed_quote)
+}
+
+test "a log needs a header with each column once" {
+  expect read_all("") fails InvalidLine { line: 1, problem: :no_header }
+  expect read_all("time,event,x,y") fails InvalidLine { line: 1, problem: :missing_column("robot") }
+  expect read_all("time,event,robot,x,y,X") fails InvalidLine {
+    line: 1,
+    problem: :repeated_column("x"),
+  }
+
+  expect read_all(header).events.is_empty()
+}
+
+test "a damaged line is read or refused, and never skipped" (position: u8, new_byte: u8) {
+  var row = copy "2027-01-05T08:00:00.5Z,request,\"R 1\",-10,20".bytes
+  row[Int(position) % row.size] = new_byte
+  evidence = read_all(concat([header, row])) catch _ { return }
+  expect evidence.events.size == 1
+}
