@@ -1,0 +1,58 @@
+import ./samples { a, b, c, floor_of, square }
+
+const b_behind_a = "0 A grant 0,0\n1 B request 0,0\n"
+
+test "a robot waits for the holder of the square that it asked for" {
+  floor = floor_of(b_behind_a)
+  expect floor.blocker(b) == a and floor.blocker(a) is none
+  expect floor.faults.is_empty()
+}
+
+test "a robot still waits once the square is free, until it's granted" {
+  freed = floor_of("{b_behind_a}2 A release 0,0")
+  expect freed.wanted(b) == square(0) and freed.blocker(b) is none
+
+  granted = floor_of("{b_behind_a}2 A release 0,0\n3 B grant 0,0")
+  expect granted.wanted(b) is none and granted.holder(square(0)) == b
+  expect granted.faults.is_empty()
+}
+
+test "a new request replaces the last, as part of the same wait" {
+  expect floor_of("{b_behind_a}2 B request 5,0").waits[b] == Wait { square: square(5), line: 3 }
+}
+
+test "a grant of some other square leaves the request standing" {
+  expect floor_of("{b_behind_a}2 B grant 5,0").blocker(b) == a
+}
+
+test "releasing a square that was only asked for withdraws the request" {
+  floor = floor_of("{b_behind_a}2 B release 0,0")
+  expect floor.wanted(b) is none and floor.holder(square(0)) == a and floor.faults.is_empty()
+}
+
+test "a robot doesn't wait for itself, or dispute a square with itself" {
+  floor = floor_of("0 A grant 0,0\n1 A grant 0,0\n2 A request 0,0")
+  expect floor.wanted(a) is none and floor.faults.is_empty()
+}
+
+test "a rescue ends the robot's wait and frees all of its squares" {
+  floor = floor_of("{b_behind_a}2 B grant 1,0\n2 B grant 2,0\n3 B rescue 9,0")
+  expect floor.wanted(b) is none
+  expect floor.holds.keys().sorted_by(held => held.x) == [square(0), square(9)]
+}
+
+test "a square that's held twice is a fault, and waiters wait for whoever got it last" (
+  is_rescue: Bool,
+) {
+  how = if is_rescue { "rescue" } else { "grant" }
+  floor = floor_of("0 A grant 0,0\n1 B {how} 0,0\n2 C request 0,0")
+  expect floor.faults.map(fault => (fault.event.line, fault.flaw))
+    == [(3, :held_twice(Hold { robot: a, line: 2 }))]
+  expect floor.is_disputed(square(0)) and floor.blocker(c) == b
+}
+
+test "a release with no grant is a fault, and leaves the real holder alone" {
+  floor = floor_of("0 A grant 0,0\n1 B release 0,0")
+  expect floor.faults.map(fault => fault.flaw) == [:not_held]
+  expect floor.holder(square(0)) == a
+}

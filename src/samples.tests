@@ -1,0 +1,39 @@
+// Short ways for tests to write logs.
+import ./events { Action, Event, Evidence, Robot, Square }
+import ./floor { Floor }
+import ./reading
+
+// Turns lines such as "5 A request 1,0" into CSV. Each begins with the seconds since 08:00:00.
+pub fn csv_of(script: Str) -> Text {
+  var csv = "time,event,robot,x,y\n"
+  for line in script.lines() {
+    [seconds, robot, event, ..] = line.words().list() else panic("too few words: {line}")
+    square = line.words().get(3) else ","
+    csv.add("{at(seconds.to_int() else panic("no time: {line}"))},{event},{robot},{square}\n")
+  }
+
+  csv
+}
+
+// The time this many seconds after 08:00:00 on 2027-01-05.
+pub fn at(seconds: Int) -> Moment { Moment.from_seconds(1_799_136_000 + seconds) }
+
+pub fn evidence_of(script: Str) -> Evidence {
+  var reader = reading.Reader.new()
+  for line in csv_of(script).lines() { reader.add_line(line) }
+  reader.finish()
+}
+
+pub fn floor_of(script: Str) -> Floor {
+  var floor = Floor.new()
+  for event in evidence_of(script).events { floor.apply(event) }
+  floor
+}
+
+// Robots are numbered as they first appear, so a script introduces them in this order.
+pub const a = Robot(0)
+pub const b = Robot(1)
+pub const c = Robot(2)
+pub const d = Robot(3)
+
+pub fn square(x: i32, y: i32 = 0) -> Square { Square { x, y } }
