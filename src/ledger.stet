@@ -1,0 +1,71 @@
+// Keeps count of waiting time. A waiting robot has one open tab, which names one jam and one
+// square, so each of its seconds is charged once to each.
+import ./events { Robot, Square }
+
+// A position in the list of jams.
+pub type JamId = distinct Int
+
+// Microseconds, added up over robots. With one mistyped year in a log, that can overflow an Int.
+pub type Waiting = i128
+
+pub data Tab { jam: JamId, square: Square, since_micros: Int }
+
+// `total` runs with the clock, and knows nothing of jams. The others grow as tabs are closed.
+pub type Ledger {
+  pub readonly now_micros: Int,
+  pub readonly tabs: Map<Robot, Tab>,
+  pub readonly total: Waiting,
+  pub readonly by_jam: Map<JamId, Waiting>,
+  pub readonly by_square: Map<Square, Waiting>,
+}
+  claim @total == @by_jam.values().sum() + unsettled(@tabs, @now_micros)
+  claim @total == @by_square.values().sum() + unsettled(@tabs, @now_micros)
+
+// The time that has run up on the open tabs.
+spec fn unsettled(tabs: Map<Robot, Tab>, now_micros: Int) -> Int {
+  tabs.size * now_micros - tabs.values().sum(tab => tab.since_micros)
+}
+
+pub fn Ledger.new(start: Moment) -> Ledger {
+  claim result.total == 0 and result.tabs.is_empty() and result.now_micros == start.micros()
+
+  Ledger { now_micros: start.micros(), tabs: Map(), total: 0, by_jam: Map(), by_square: Map() }
+}
+
+pub fn Ledger.charged_to(self, jam: JamId) -> Waiting { @by_jam.get(jam) else 0 }
+
+pub fn Ledger.advance(edit self, to: Moment) {
+  require to.micros() >= @now_micros
+  claim @total == old @total + @tabs.size * (to.micros() - old @now_micros)
+  claim identical(self, Ledger { ..old self, total: @total, now_micros: to.micros() })
+
+  @total += i128(@tabs.size) * (to.micros() - @now_micros)
+  @now_micros = to.micros()
+}
+
+pub fn Ledger.open(edit self, robot: Robot, jam: JamId, square: Square) {
+  require not @tabs.has(robot)
+  claim @tabs.get(robot) == Tab { jam, square, since_micros: @now_micros }
+  claim every other: Robot { other == robot or @tabs.get(other) == (old @tabs).get(other) }
+  claim identical(self, Ledger { ..old self, tabs: @tabs })
+
+  @tabs[robot] = Tab { jam, square, since_micros: @now_micros }
+}
+
+pub fn Ledger.close(edit self, robot: Robot) {
+  require @tabs.has(robot)
+  claim not @tabs.has(robot) and @total == old @total and @now_micros == old @now_micros
+  claim every other: Robot { other == robot or @tabs.get(other) == (old @tabs).get(other) }
+
+  // The tab's jam gets all of its time, and no other jam gets any.
+  spec closed = (old @tabs)[robot]
+  claim every jam: JamId {
+    @charged_to(jam) - (old self).charged_to(jam)
+      == if jam == closed.jam { @now_micros - closed.since_micros } else { 0 }
+  }
+
+  tab = @tabs.swap_remove(robot) else panic("the tab is open")
+  waited = @now_micros - tab.since_micros
+  @by_jam.get_or_insert(tab.jam, 0) += waited
+  @by_square.get_or_insert(tab.square, 0) += waited
+}
