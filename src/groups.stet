@@ -76,12 +76,22 @@ fn obstacle(floor: Floor, robot: Robot) -> Link {
   if floor.holder(square) is some(holder) { :robot(holder) } else { :square(square) }
 }
 
-pub fn Head.links(self) -> List<Link> {
+fn Head.links(self) -> List<Link> {
   match self {
     :standoff(circle) => circle.robots.map(robot => Link.robot(robot))
     :stalled(robot) => [:robot(robot)]
     :free(square) => [:square(square)]
   }
+}
+
+// The group's head, its members and the squares that they want. Some come more than once.
+pub fn Group.links(self) -> List<Link> {
+  var links = @head.links()
+  for member in @members {
+    links.extend([:robot(member.robot), :square(member.wait.square)])
+  }
+
+  links
 }
 
 // Takes everyone who's behind the head out of `queues`, which lists robots by their obstacle.

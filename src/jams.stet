@@ -1,0 +1,71 @@
+// The few facts that are kept about every jam. A shift can have millions of brief ones, so a jam's
+// full history is only put together when it's asked for.
+import ./changes { Change, main_partner }
+import ./events { Square }
+import ./groups { Group, Head }
+import ./ledger { JamId }
+
+pub type Ending = released | joined(JamId) | unfinished
+
+// A stretch of time for which a jam had one head. `square` is a bottleneck at that head.
+pub data Spell { head: Head, square: Square, start: Moment, lasted: Duration }
+
+pub type Jam {
+  pub readonly id: JamId,
+  pub readonly start: Moment,
+  pub readonly end: Moment,
+  pub readonly broke_from: JamId?,
+  pub readonly ending: Ending = :unfinished,
+  pub readonly rescues: Int = 0,
+  pub readonly peak: Int,          // the most robots that waited at once
+  pub readonly peak_time: Moment,  // when that was first reached
+  pub readonly cause: Spell,
+  head_since: Moment,
+}
+
+fn spell_of(group: Group, start: Moment, end: Moment) -> Spell {
+  Spell { head: group.head, square: group.members[0].bottleneck, start, lasted: end - start }
+}
+
+// A jam is put down to its longest standoff or, if it had none, to the head that it had longest.
+fn Spell.explains_more_than(self, other: Spell) -> Bool {
+  claim if @head is :standoff(_) and other.head is not :standoff(_) { result }
+  claim if @head is not :standoff(_) and other.head is :standoff(_) { not result }
+
+  (@head is :standoff(_), @lasted) > (other.head is :standoff(_), other.lasted)
+}
+
+pub fn Jam.new(change: Change, time: Moment) -> Jam {
+  group = change.after else panic("a new jam has robots")
+  Jam {
+    id: change.jam,
+    start: time,
+    end: time,
+    broke_from: main_partner(change.arrivals),
+    peak: group.members.size,
+    peak_time: time,
+    cause: spell_of(group, time, time),
+    head_since: time,
+  }
+}
+
+// Brings the jam up to `time`, at which it stops having this group's head or the log ends.
+pub fn Jam.end_spell(edit self, group: Group, time: Moment) {
+  spell = spell_of(group, @head_since, time)
+  if spell.explains_more_than(@cause) { @cause = spell }
+  @head_since = time
+  @end = time
+}
+
+pub fn Jam.record(edit self, change: Change, time: Moment) {
+  before = change.before else panic("only a new jam has no past")
+  if change.after is some(after) {
+    if after.head != before.head { @end_spell(before, time) }
+    if after.members.size > @peak { (@peak, @peak_time) = (after.members.size, time) }
+  } else {
+    @end_spell(before, time)
+    @ending = if main_partner(change.departures) is some(jam) { :joined(jam) } else { :released }
+  }
+}
+
+pub fn Jam.count_rescue(edit self) { @rescues += 1 }

@@ -1,0 +1,66 @@
+import ./samples { a, at, c, evidence_of, square }
+
+const parked = "0 A grant 0,0\n0 B grant 1,0\n0 C grant 2,0\n0 D grant 3,0\n"
+
+fn findings_of(script: Str) -> Findings {
+  replay_all(evidence_of("{parked}{script}").events, (_, _, _) => {})
+}
+
+fn Findings.seconds_by_jam(self) -> List<i128> {
+  @jams.map(jam => @ledger.charged_to(jam.id) / 1_000_000)
+}
+
+test "a line forms, grows and drains as one jam" {
+  findings = findings_of("""
+    10 B request 0,0
+    12 C request 1,0
+    20 A release 0,0
+    21 B grant 0,0
+    22 B release 1,0
+    22 C grant 1,0
+    """)
+  [jam] = findings.jams else panic("expected one jam")
+  expect (jam.start, jam.end, jam.peak, jam.peak_time) == (at(10), at(22), 2, at(12))
+  expect jam.ending == :released and jam.rescues == 0
+  expect (jam.cause.head, jam.cause.square, jam.cause.lasted) == (:stalled(a), square(0), 10s)
+  expect findings.seconds_by_jam() == [21]
+}
+
+test "a request that's granted at once is no jam" {
+  expect findings_of("1 A request 9,0\n1 A grant 9,0").jams.is_empty()
+}
+
+test "a brief standoff outweighs a long line" {
+  [jam] = findings_of("1 B request 0,0\n90 A request 1,0\n91 A rescue\n92 B grant 0,0").jams
+    else panic("expected one jam")
+  expect jam.cause.head is :standoff(_) and jam.cause.start == at(90) and jam.rescues == 1
+}
+
+test "a circle that closes at the moment that one of its waits ends is no standoff" {
+  findings = findings_of("1 B request 0,0\n5 A request 1,0\n5 B release 0,0\n9 D release 3,0")
+  expect findings.jams.all(jam => jam.cause.head is :stalled(_))
+}
+
+test "waiting is divided between jams that join and break apart" {
+  findings = findings_of("""
+    10 B request 0,0
+    10 D request 2,0
+    20 C request 1,0
+    30 C release 1,0
+    35 D release 2,0
+    50 A grant 9,0
+    """)
+  expect findings.seconds_by_jam() == [60, 10, 5]
+  expect findings.jams.map(jam => jam.ending) == [:unfinished, :joined(JamId(0)), :released]
+  expect findings.jams[2].broke_from == JamId(0) and findings.jams[2].cause.head == :stalled(c)
+  expect findings.jams[0].end == at(50)
+}
+
+test "a standoff on the log's last line is still a standoff" {
+  findings = findings_of("1 B request 0,0\n2 A request 1,0")
+  expect findings.jams[0].cause.head is :standoff(_)
+}
+
+test "an empty log has no jams" {
+  expect replay_all([], (_, _, _) => {}).jams.is_empty()
+}
