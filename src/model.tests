@@ -1,0 +1,205 @@
+// Compares the replay with a slow model, which works out every second from the start of the log.
+// The model is written from README.md's words, and calls none of the program's logic.
+import random
+import ./events { Action, Event, Robot, Square }
+import ./groups { Group }
+import ./ledger { JamId }
+import ./replay { Replay, moments, replay_all }
+import ./samples { at, square }
+
+const robot_count = 6
+const square_count = 8
+
+data World { holds: List<(Robot, Square)> = [], wants: List<(Robot, Square)> = [] }
+
+fn World.apply(edit self, event: Event) {
+  robot = event.robot
+  match event.action {
+    :request(place) => {
+      @wants.retain(want => want.0 != robot)
+      if not @holds.has((robot, place)) { @wants.push((robot, place)) }
+    }
+    :grant(place) => {
+      @wants.retain(want => want != (robot, place))
+      @holds.push_unique((robot, place))
+    }
+    :release(place) => {
+      @wants.retain(want => want != (robot, place))
+      @holds.retain(hold => hold != (robot, place))
+    }
+    :rescue(set_down) => {
+      @wants.retain(want => want.0 != robot)
+      @holds.retain(hold => hold.0 != robot)
+      if set_down is some(place) { @holds.push((robot, place)) }
+    }
+  }
+}
+
+fn World.wanted(self, robot: Robot) -> Square? { @wants.first_where(want => want.0 == robot)?.1 }
+
+fn World.holder(self, place: Square) -> Robot? { @holds.last_where(hold => hold.1 == place)?.0 }
+
+// The robots that this one waits for, directly or not, nearest first.
+fn World.ahead_of(self, start: Robot) -> List<Robot> {
+  var ahead = List<Robot>(), robot = start
+  for _ in 0..robot_count {
+    robot = @holder(@wanted(robot) else break) else break
+    ahead.push(robot)
+  }
+
+  ahead
+}
+
+fn World.is_in_circle(self, robot: Robot) -> Bool { @ahead_of(robot).has(robot) }
+
+fn World.are_linked(self, one: Robot, other: Robot) -> Bool {
+  ([one] + @ahead_of(one)).any(left => {
+    ([other] + @ahead_of(other)).any(right => {
+      left == right or (@wanted(left) is not none and @wanted(left) == @wanted(right))
+    })
+  })
+}
+
+fn World.bottleneck(self, robot: Robot) -> Square {
+  place = @wanted(robot) else panic("it's waiting")
+  holder = @holder(place) else return place
+  if @wanted(holder) is none or @is_in_circle(holder) { place } else { @bottleneck(holder) }
+}
+
+fn world_at(events: [Event], time: Moment) -> World {
+  var world = World {}
+  for event in events {
+    if event.time <= time { world.apply(event) }
+  }
+
+  world
+}
+
+// A crowded floor, with several events at most moments. A faulty log may grant any square.
+fn random_log(seed: u32, is_faulty: Bool) -> List<Event> {
+  var rng = random.new(seed), events = List<Event>(), world = World {}, second = 0
+  for line in 0..120 {
+    second += rng.below(3)
+    robot = Robot(rng.below(robot_count))
+    place = square(i32(rng.below(square_count)))
+    wanted = world.wanted(robot) else place
+    held = world.holds.filter(hold => hold.0 == robot)
+    action: Action = match rng.below(20) {
+      _ if held.is_empty() and world.holder(place) is none => :grant(place)
+      0..=9 => :request(place)
+      10..=14 if is_faulty or world.holder(wanted) is none => :grant(wanted)
+      15 => :rescue(if is_faulty and rng.below(2) == 0 { place } else { none })
+      16 if is_faulty or world.wanted(robot) is not none => :release(wanted)
+      _ if held.size > 1 => :release(held[0].1)
+      else => continue
+    }
+
+    event = Event { time: at(second), line, robot, action }
+    world.apply(event)
+    events.push(event)
+  }
+
+  events
+}
+
+fn check_head(world: World, group: Group) {
+  members = group.members.map(member => member.robot)
+  match group.head {
+    :standoff(circle) => {
+      expect Set.of(circle.robots) == Set.of(members.filter(robot => world.is_in_circle(robot)))
+      for i, robot in circle.robots {
+        expect world.ahead_of(robot)[0] == circle.robots[(i + 1) % circle.robots.size]
+      }
+    }
+    :stalled(head) => {
+      expect world.wanted(head) is none
+      expect members.all(robot => world.ahead_of(robot).last() == head)
+    }
+    :free(place) => {
+      expect world.holder(place) is none
+      expect members.all(robot => world.bottleneck(robot) == place)
+    }
+  }
+}
+
+// Checks the jams of one moment, and returns each waiting robot's.
+fn check_jams(world: World, current: Map<JamId, Group>) -> Map<Robot, JamId> {
+  var jam_of = Map<Robot, JamId>()
+  for jam, group in current {
+    check_head(world, group)
+    for member in group.members { expect jam_of.put(member.robot, jam) is none }
+  }
+
+  expect Set.of(jam_of.keys()) == Set.of(world.wants.map(want => want.0))
+  for one, jam in jam_of {
+    for other, other_jam in jam_of { expect (jam == other_jam) == world.are_linked(one, other) }
+  }
+
+  jam_of
+}
+
+test "every second's jams, and their waiting, are the model's" (seed: u32, is_faulty: Bool) {
+  events = random_log(seed, is_faulty)
+  runs = moments(events)
+  var replay = Replay.new(at(0)), next = 0, standoffs = Set<JamId>()
+  var by_jam = Map<JamId, i128>(), by_square = Map<Square, i128>(), peaks = Map<JamId, Int>()
+  for second in 0..1000 {
+    if runs[next][0].time == at(second) {
+      _ = replay.step(runs[next])
+      next += 1
+    }
+
+    world = world_at(events, at(second))
+    jam_of = check_jams(world, replay.current)
+    micros = if next == runs.size { 0 } else { 1_000_000 }
+    for robot, jam in jam_of {
+      by_jam.get_or_insert(jam, 0) += micros
+      by_square.get_or_insert(world.bottleneck(robot), 0) += micros
+      peaks[jam] = max(peaks.get(jam) else 0, jam_of.count((_, other) => other == jam))
+      if world.is_in_circle(robot) { standoffs.add(jam) }
+    }
+
+    if next == runs.size { break }
+  }
+
+  findings = replay.finish()
+  expect findings.ledger.by_jam == by_jam and findings.ledger.by_square == by_square
+  expect findings.jams.size == by_jam.size
+  for jam in findings.jams {
+    expect jam.peak == peaks[jam.id]
+    expect (jam.cause.head is :standoff(_)) == standoffs.has(jam.id)
+  }
+}
+
+test "the double holds are exactly the model's" (seed: u32, is_faulty: Bool) {
+  events = random_log(seed, is_faulty)
+  var world = World {}, lines = List<Int>()
+  for event in events {
+    had = world.holds.filter(hold => hold.0 != event.robot or event.action is not :rescue(_))
+    world.apply(event)
+    is_shared =
+      world.holds.any(hold => { not had.has(hold) and had.any(other => other.1 == hold.1) })
+    if is_shared { lines.push(event.line) }
+  }
+
+  faults = replay_all(events, (_, _, _) => {}).faults
+  expect faults.filter(fault => fault.flaw is :held_twice(_)).map(fault => fault.event.line)
+    == lines
+  expect is_faulty or faults.is_empty()
+}
+
+test "in a sound log, the order of different robots' lines at one time changes no jam" (seed: u32) {
+  events = random_log(seed, false)
+  reordered = events.sorted_by(event => (event.time, -Int(event.robot)))
+  one = replay_all(events, (_, _, _) => {})
+  other = replay_all(reordered, (_, _, _) => {})
+  expect one.jams == other.jams and one.ledger.by_jam == other.ledger.by_jam
+}
+
+test "the random logs have standoffs, joins and splits in them" {
+  logs = List.filled_by(20, seed => random_log(u32(seed), false))
+  jams = logs.flat_map(events => replay_all(events, (_, _, _) => {}).jams)
+  expect jams.count(jam => jam.cause.head is :standoff(_)) > 20
+  expect jams.count(jam => jam.ending is :joined(_)) > 20
+  expect jams.count(jam => jam.broke_from is not none) > 20
+}
