@@ -3,7 +3,10 @@ import cli
 import io
 import system
 import ./events { Evidence }
+import ./faults { list_faults }
 import ./reading
+import ./replay { replay_all }
+import ./wording { Wording }
 
 // Rebuilds warehouse robot traffic jams from a log of floor square requests.
 data Options { command: Command }
@@ -15,6 +18,7 @@ type Command =
 
 table Exit    | code: u8 {
   clean       | 0
+  has_faults  | 1
   bad_input   | 2
   output_lost | 3
 }
@@ -43,15 +47,13 @@ fn print(text: Str) {
 }
 
 fn run(command: Command) -> Exit {
-  match command {
-    :report(log) => {
-      evidence = read_evidence(log)
-      robots = evidence.names.by_robot.size.with_noun("robot")
-      print("{evidence.events.size.with_noun("event")} from {robots}\n")
-    }
-  }
-
-  :clean
+  :report(log) = command
+  evidence = read_evidence(log)
+  findings = replay_all(evidence.events, (_, _, _) => {})
+  robots = evidence.names.by_robot.size.with_noun("robot")
+  print("{evidence.events.size.with_noun("event")} from {robots}\n")
+  print(list_faults(findings, Wording(evidence)))
+  if findings.faults.is_empty() { :clean } else { :has_faults }
 }
 
 fn main() -> u8 {

@@ -26,6 +26,13 @@ test "a log that can't be read gives a reason and no report" with scenarios {
   })
 }
 
+test "two robots on one square are reported, with exit code 1" with scenarios {
+  with_tool(() => {
+    run = run_command("report -", input: "{one_grant}2027-01-05T08:00:01Z,grant,R2,0,0")
+    expect run.exit_code == 1 and run.stdout.contains("R2 got it while R1 held it")
+  })
+}
+
 test "a reader that goes away ends the tool with 141" with scenarios {
   with_tool(() => {
     process = start_command("report log.csv")

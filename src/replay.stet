@@ -12,12 +12,14 @@ pub type Replay {
   pub readonly current: Map<JamId, Group> = Map(),
   jam_of: Map<Link, JamId> = Map(),  // for each robot and wanted square in `current`
   jams: List<Jam> = [],
+  handovers: Set<Int> = Set(),
   ledger: Ledger,
   now: Moment,
 }
 
-// What a whole log comes to. The ledger has no open tabs.
-pub data Findings { jams: List<Jam>, ledger: Ledger, faults: List<Fault> }
+// What a whole log comes to. The ledger has no open tabs. `handovers` has the lines of the double
+// holds that the earlier robot ended at the same moment, which may only be lines out of order.
+pub data Findings { jams: List<Jam>, ledger: Ledger, faults: List<Fault>, handovers: Set<Int> }
 
 // Splits events that are in order of time into the runs that share a time.
 pub fn moments(events: [Event]) -> List<[Event]> { events.chunks_by(event => event.time) }
@@ -32,12 +34,7 @@ pub fn Replay.step(edit self, events: [Event]) -> List<Change> {
 
   @now = events[0].time
   @ledger.advance(@now)
-  for event in events {
-    @floor.apply(event)
-    if event.action is :rescue(_) and @jam_of.get(:robot(event.robot)) is some(jam) {
-      @jams[Int(jam)].count_rescue()
-    }
-  }
+  @apply(events)
 
   var touched = Map<JamId, Group>()
   robots = @take_touched(events, edit touched)
@@ -47,6 +44,22 @@ pub fn Replay.step(edit self, events: [Event]) -> List<Change> {
   // The ledger refuses a second tab for a robot, and this catches a robot that has none.
   if @ledger.tabs.size != @floor.waits.size { panic("every waiting robot is in a jam") }
   changes
+}
+
+fn Replay.apply(edit self, events: [Event]) {
+  earlier_faults = @floor.faults.size
+  for event in events {
+    @floor.apply(event)
+    if event.action is :rescue(_) and @jam_of.get(:robot(event.robot)) is some(jam) {
+      @jams[Int(jam)].count_rescue()
+    }
+  }
+
+  for fault in @floor.faults[earlier_faults..] {
+    if fault.flaw is :held_twice(hold) and not @floor.is_held_by(fault.square, hold.robot) {
+      @handovers.add(fault.event.line)
+    }
+  }
 }
 
 // Moves the jams that these events could have changed into `touched`, and returns the robots that
@@ -111,7 +124,12 @@ pub fn Replay.finish(take self) -> Findings {
   }
 
   if not @ledger.tabs.is_empty() { panic("every tab belongs to a current jam") }
-  Findings { jams: take @jams, ledger: take @ledger, faults: @floor.faults }
+  Findings {
+    jams: take @jams,
+    ledger: take @ledger,
+    faults: @floor.faults,
+    handovers: take @handovers,
+  }
 }
 
 // Replays all the events, and shows `watch` the floor, the events and the changes of each moment.
