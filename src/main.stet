@@ -6,6 +6,7 @@ import ./events { Evidence }
 import ./faults { list_faults }
 import ./reading
 import ./replay { replay_all }
+import ./report
 import ./wording { Wording }
 
 // Rebuilds warehouse robot traffic jams from a log of floor square requests.
@@ -14,7 +15,15 @@ data Options { command: Command }
 Options is cli.Cli { command as "COMMAND" }
 
 type Command =
-  | report(log: cli.FileOrDash)  // sum up the log
+  | report(log: cli.FileOrDash, ReportOptions)  // list the worst jams
+
+type RowCount = Int where it >= 1
+
+data ReportOptions {
+  top: RowCount = 10,  // how many rows each table may have
+}
+
+ReportOptions is cli.Cli { top as "--top N" }
 
 table Exit    | code: u8 {
   clean       | 0
@@ -47,12 +56,12 @@ fn print(text: Str) {
 }
 
 fn run(command: Command) -> Exit {
-  :report(log) = command
+  :report(log, options) = command
   evidence = read_evidence(log)
   findings = replay_all(evidence.events, (_, _, _) => {})
-  robots = evidence.names.by_robot.size.with_noun("robot")
-  print("{evidence.events.size.with_noun("event")} from {robots}\n")
-  print(list_faults(findings, Wording(evidence)))
+  words = Wording(evidence)
+  print(report.summary(evidence, findings, options.top, words))
+  print(list_faults(findings, words))
   if findings.faults.is_empty() { :clean } else { :has_faults }
 }
 

@@ -13,13 +13,23 @@ fn refused(message: Str) -> CommandResult {
 
 test "the log comes from a file or from standard input" with scenarios {
   with_tool(() => {
-    expect run_command("report log.csv") == CommandResult { stdout: "1 event from 1 robot\n" }
+    expect run_command("report log.csv") == CommandResult {
+      stdout: """
+        Log       1 event from 1 robot
+        Period    2027-01-05T08:00:00Z to 2027-01-05T08:00:00Z
+        Waiting   0s in 0 jams
+        Evidence  no faults
+
+        """,
+    }
+
     expect run_command("report -", input: one_grant) == run_command("report log.csv")
   })
 }
 
 test "a log that can't be read gives a reason and no report" with scenarios {
   with_tool(() => {
+    expect run_command("report log.csv --top 0").exit_code == 2
     expect run_command("report x") == refused("\"x\": no such file or folder")
     expect run_command("report -", input: "{one_grant}2027-01-05T08:00:01Z,hop,R1,0,0")
       == refused("line 3: the event must be request, grant, release or rescue")

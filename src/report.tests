@@ -1,0 +1,62 @@
+import ./replay { replay_all }
+import ./samples { evidence_of }
+
+fn summary_of(script: Str, top: Int = 10) -> Text {
+  evidence = evidence_of(script)
+  summary(evidence, replay_all(evidence.events, (_, _, _) => {}), top, Wording(evidence))
+}
+
+const every_kind = """
+  0 A grant 0,0
+  0 B grant 1,0
+  0 C grant 5,0
+  1 A request 1,0
+  2 B request 0,0
+  3 D request 5,0
+  5 D release 5,0
+  6 D request 5,0
+  7 E request 9,9
+  10 A rescue
+  10 B grant 0,0
+  15 D release 5,0
+  """
+
+test "jams are listed by kind, with the most waiting first" {
+  expect summary_of(every_kind).starts_with("""
+    Log       12 events from 5 robots
+    Period    2027-01-05T08:00:00Z to 2027-01-05T08:00:15Z
+    Waiting   36s in 4 jams
+    Evidence  no faults
+
+    Standoffs: 1 jam, 17s of waiting
+    Jam  Began     Lasted  Peak  Waiting  At     Circle  Outcome
+      1  08:00:01      9s     2      17s  (0,0)  A B     released after 1 rescue
+
+    Lines behind a stalled robot: 2 jams, 11s of waiting
+    Jam  Began     Lasted  Peak  Waiting  At     Behind  Outcome
+      3  08:00:06      9s     1       9s  (5,0)  C       released
+      2  08:00:03      2s     1       2s  (5,0)  C       released
+
+    Waits for a free square: 1 jam, 8s of waiting
+    Jam  Began     Lasted  Peak  Waiting  At     For      Outcome
+      4  08:00:07      8s     1       8s  (9,9)  a grant  unreleased
+
+    """)
+}
+
+test "the waiting in jams that aren't shown is still counted" {
+  expect summary_of(every_kind, top: 1).contains("released\nNot shown: 1 jam, 2s of waiting\n")
+}
+
+test "a long circle is cut short" {
+  var script = ""
+  for n in 0..6 {
+    script.add("0 R{n} grant {n},0\n1 R{n} request {(n + 1) % 6},0\n")
+  }
+
+  expect summary_of(script).contains("R0 R1 R2 R3 +2")
+}
+
+test "a log with no events has a report" {
+  expect summary_of("").starts_with("Log       0 events from 0 robots\nPeriod    none\n")
+}
