@@ -9,6 +9,11 @@ pub Square is Shown {
   fn text(self) -> Text { "({@x},{@y})" }
 }
 
+// How many steps along rows and columns it takes to get there.
+pub fn Square.distance_to(self, other: Square) -> Int {
+  (Int(@x) - other.x).abs() + (Int(@y) - other.y).abs()
+}
+
 pub type Action =
   | request(Square)
   | grant(Square)

@@ -94,6 +94,13 @@ pub fn Group.links(self) -> List<Link> {
   links
 }
 
+// The squares that the robots in the group's circle want, if it has one.
+pub fn Group.circle_squares(self) -> List<Square> {
+  :standoff(circle) = @head else return []
+  in_circle = Set.of(circle.robots)
+  @members.filter(member => in_circle.has(member.robot)).map(member => member.wait.square)
+}
+
 // Takes everyone who's behind the head out of `queues`, which lists robots by their obstacle.
 fn line_up(floor: Floor, head: Head, edit queues: Map<Link, List<Robot>>) -> List<Member> {
   var members = List<Member>()

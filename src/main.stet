@@ -4,6 +4,7 @@ import io
 import system
 import ./events { Evidence }
 import ./faults { list_faults }
+import ./intersections { Traffic }
 import ./reading
 import ./replay { replay_all }
 import ./report
@@ -15,7 +16,7 @@ data Options { command: Command }
 Options is cli.Cli { command as "COMMAND" }
 
 type Command =
-  | report(log: cli.FileOrDash, ReportOptions)  // list the worst jams
+  | report(log: cli.FileOrDash, ReportOptions)  // list the worst jams and intersections
 
 type RowCount = Int where it >= 1
 
@@ -58,9 +59,11 @@ fn print(text: Str) {
 fn run(command: Command) -> Exit {
   :report(log, options) = command
   evidence = read_evidence(log)
-  findings = replay_all(evidence.events, (_, _, _) => {})
+  var traffic = Traffic.new()
+  findings = replay_all(evidence.events, (_, events, changes) => traffic.observe(events, changes))
   words = Wording(evidence)
   print(report.summary(evidence, findings, options.top, words))
+  print(traffic.worst_squares(findings.ledger, options.top))
   print(list_faults(findings, words))
   if findings.faults.is_empty() { :clean } else { :has_faults }
 }

@@ -1,0 +1,64 @@
+import ./replay { replay_all }
+import ./samples { evidence_of, square }
+
+fn observe_all(script: Str) -> (Traffic, Ledger) {
+  var traffic = Traffic.new()
+  findings = replay_all(evidence_of(script).events, (_, events, changes) => {
+    traffic.observe(events, changes)
+  })
+
+  (traffic, findings.ledger)
+}
+
+test "a whole line's waiting is put down to the square at its front" {
+  (traffic, ledger) = observe_all("""
+    0 A grant 1,0
+    0 A grant 1,1
+    0 B grant 0,1
+    0 C grant 2,1
+    0 D grant 3,1
+    0 E grant 7,7
+    10 B request 1,1
+    10 C request 1,1
+    10 D request 2,1
+    10 F request 7,7
+    20 A release 1,0
+    """)
+  expect traffic.worst_squares(ledger, 10) == """
+
+    Worst intersections
+    Square  Sides  Waiting  Share  Standoffs
+    (1,1)       3      30s    75%          0
+
+    Worst squares elsewhere
+    Square  Sides  Waiting  Share  Standoffs
+    (7,7)       0      10s    25%          0
+
+    """
+}
+
+test "a standoff counts once for each square of its circle, however its lines change" {
+  (traffic, _) = observe_all("""
+    0 A grant 0,0
+    0 B grant 1,0
+    0 B grant 2,0
+    1 A request 1,0
+    1 B request 0,0
+    2 C request 2,0
+    3 A release 1,0
+    4 A request 1,0
+    """)
+  expect traffic.standoffs == Map.of_pairs([(square(0), 2), (square(1), 2)])
+}
+
+test "a jump or a rescue isn't traffic" {
+  (traffic, _) = observe_all("""
+    0 A grant 0,0
+    1 A rescue 1,0
+    2 A grant 2,1
+    3 A rescue
+    4 A grant 2,2
+    5 A grant -2147483648,2147483647
+    """)
+  expect traffic.neighbors.is_empty()
+}
