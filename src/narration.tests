@@ -1,0 +1,64 @@
+import ./replay { replay_all }
+import ./samples { evidence_of }
+
+const parked = "0 A grant 0,0\n0 B grant 1,0\n0 C grant 2,0\n0 D grant 3,0\n"
+
+// What's said of each jam that the script's last moment touches. The script starts on line 6.
+fn last_told(script: Str) -> List<List<Text>> {
+  evidence = evidence_of("{parked}{script}")
+  words = Wording(evidence)
+  var told = List<List<Text>>()
+  _ = replay_all(evidence.events, (floor, events, changes) => {
+    scene = Scene(floor, events, changes, words)
+    told = changes.map(change => scene.narrate(change))
+  })
+
+  told
+}
+
+const standoff = "1 B request 0,0\n2 A request 1,0\n"
+
+test "a standoff is told when it closes and when it's broken" {
+  expect last_told(standoff) == [["A waits for (1,0), held by B [line 7]", "Standoff: A -> B -> A"]]
+  expect last_told("{standoff}3 C request 0,0") == [["C waits for (0,0), held by A [line 8]"]]
+  expect last_told("{standoff}3 A rescue 9,9")
+    == [["A is rescued, and set down on (9,9) [line 8]", "The standoff is broken"]]
+}
+
+test "a release is told with the lines that brought it about" {
+  expect last_told("1 B request 0,0\n2 A rescue\n2 B grant 0,0")
+    == [["A is rescued [line 7]", "B gets (0,0) [line 8]", "The jam is released"]]
+  expect last_told("1 B request 0,0\n2 B release 0,0")
+    == [["B releases (0,0) [line 7]", "B stops waiting", "The jam is released"]]
+}
+
+test "a join and a split are told in both jams" {
+  two_lines = "1 B request 0,0\n1 D request 2,0\n2 C request 1,0\n"
+  expect last_told(two_lines) == [
+    ["C waits for (1,0), held by B [line 8]", "Joined by jam 2: D"],
+    ["C waits for (1,0), held by B [line 8]", "Joins jam 1: D"],
+  ]
+  expect last_told("{two_lines}3 C request 9,0") == [
+    ["C waits for (9,0), which nobody holds [line 9]", "Jam 3 breaks away: C and D"],
+    ["C waits for (9,0), which nobody holds [line 9]", "Breaks away from jam 1: C and D"],
+  ]
+}
+
+test "a robot that's rerouted from one jam to another is told in both" {
+  told = last_told("1 B request 0,0\n1 E request 1,0\n1 D request 2,0\n2 E request 3,0")
+  expect told.map(sentences => sentences[1]) == ["Loses to jam 2: E", "Gains from jam 1: E"]
+}
+
+test "what the stalled robot does elsewhere isn't told" {
+  expect last_told("1 B request 0,0\n2 A request 0,1\n2 A grant 0,1") == [[]]
+}
+
+test "a standoff that rests on a square that's held twice says so" {
+  expect last_told("1 A grant 2,0\n2 B request 2,0\n2 A request 1,0") == [
+    [
+      "B waits for (2,0), held by A (fault: held twice) [line 7]",
+      "A waits for (1,0), held by B [line 8]",
+      "Standoff: A -> B -> A (in doubt: two robots hold (2,0))",
+    ],
+  ]
+}
