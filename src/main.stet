@@ -4,9 +4,10 @@ import io
 import system
 import ./events { Evidence }
 import ./faults { list_faults }
+import ./history
 import ./intersections { Traffic }
 import ./reading
-import ./replay { replay_all }
+import ./replay { Findings, replay_all }
 import ./report
 import ./wording { Wording }
 
@@ -17,6 +18,8 @@ Options is cli.Cli { command as "COMMAND" }
 
 type Command =
   | report(log: cli.FileOrDash, ReportOptions)  // list the worst jams and intersections
+  // tell these jams' stories, or all
+  | history(log: cli.FileOrDash, jams: List<Int>, HistoryOptions)
 
 type RowCount = Int where it >= 1
 
@@ -26,6 +29,12 @@ data ReportOptions {
 
 ReportOptions is cli.Cli { top as "--top N" }
 
+data HistoryOptions {
+  min_waiting: Duration = 0s,  // leave out jams with less waiting than this, such as 90s
+}
+
+HistoryOptions is cli.Cli
+
 table Exit    | code: u8 {
   clean       | 0
   has_faults  | 1
@@ -33,7 +42,7 @@ table Exit    | code: u8 {
   output_lost | 3
 }
 
-data Failure { exit: Exit, message: Text }
+data BadInput { message: Text }
 
 fn read_evidence(log: cli.FileOrDash) -> Evidence {
   var reader = reading.Reader.new()
@@ -46,32 +55,72 @@ fn read_evidence(log: cli.FileOrDash) -> Evidence {
       io.Error(error) => "{error}"
     }
 
-    fail Failure { exit: :bad_input, message }
+    fail BadInput { message }
   }
 }
 
-fn print(text: Str) {
-  io.with_stdout(add => add(text)) catch e {
-    fail Failure { exit: :output_lost, message: "the output is incomplete: {e}" }
-  }
-}
-
-fn run(command: Command) -> Exit {
-  :report(log, options) = command
-  evidence = read_evidence(log)
+fn print_report(
+  evidence: Evidence,
+  options: ReportOptions,
+  words: Wording,
+  write: fn([u8]) fails io.Error,
+) -> Findings {
   var traffic = Traffic.new()
   findings = replay_all(evidence.events, (_, events, changes) => traffic.observe(events, changes))
+  write(report.summary(evidence, findings, options.top, words))
+  write(traffic.worst_squares(findings.ledger, options.top))
+  findings
+}
+
+fn print_history(
+  evidence: Evidence,
+  numbers: [Int],
+  options: HistoryOptions,
+  words: Wording,
+  write: fn([u8]) fails io.Error,
+) -> Findings {
+  findings = replay_all(evidence.events, (_, _, _) => {})
+  chosen = history.choose(findings, numbers, options.min_waiting) catch e {
+    message = "there's no jam {e.number}: the log has {findings.jams.size.with_noun("jam")}"
+    fail BadInput { message }
+  }
+
+  if chosen.is_empty() { write("No jams to show.\n") }
+  history.tell(evidence.events, findings, chosen, words, text => write(text))
+  findings
+}
+
+fn Command.log(self) -> read cli.FileOrDash {
+  match self {
+    :report(log, _) | :history(log, _, _) => log
+  }
+}
+
+// Every command's output ends with all the faults, so that none can hide a double hold.
+fn run(command: Command, write: fn([u8]) fails io.Error) -> Exit {
+  evidence = read_evidence(command.log())
   words = Wording(evidence)
-  print(report.summary(evidence, findings, options.top, words))
-  print(traffic.worst_squares(findings.ledger, options.top))
-  print(list_faults(findings, words))
+  findings = match command {
+    :report(_, options) => print_report(evidence, options, words, write)
+    :history(_, numbers, options) => print_history(evidence, numbers, options, words, write)
+  }
+
+  write(list_faults(findings, words))
   if findings.faults.is_empty() { :clean } else { :has_faults }
+}
+
+fn report_failure(exit: Exit, message: Str) -> u8 {
+  io.report(exit.code, "gridlock: {system.unquoted_line(message)}")
 }
 
 fn main() -> u8 {
   options = cli.read<Options>("gridlock") catch e { return cli.report(e) }
-  exit = run(options.command) catch failure {
-    return io.report(failure.exit.code, "gridlock: {system.unquoted_line(failure.message)}")
+  var exit = Exit.clean
+  io.with_stdout(write => exit = run(options.command, write)) catch e {
+    return match e {
+      BadInput(bad) => report_failure(:bad_input, bad.message)
+      io.Error(error) => report_failure(:output_lost, "the output is incomplete: {error}")
+    }
   }
 
   exit.code

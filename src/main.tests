@@ -36,10 +36,18 @@ test "a log that can't be read gives a reason and no report" with scenarios {
   })
 }
 
-test "two robots on one square are reported, with exit code 1" with scenarios {
+test "every command reports two robots on one square, with exit code 1" with scenarios {
   with_tool(() => {
-    run = run_command("report -", input: "{one_grant}2027-01-05T08:00:01Z,grant,R2,0,0")
+    arguments = each("report - --top 1", "history - --min-waiting 1h")
+    run = run_command(arguments, input: "{one_grant}2027-01-05T08:00:01Z,grant,R2,0,0")
     expect run.exit_code == 1 and run.stdout.contains("R2 got it while R1 held it")
+  })
+}
+
+test "history says when there's nothing to tell" with scenarios {
+  with_tool(() => {
+    expect run_command("history log.csv") == CommandResult { stdout: "No jams to show.\n" }
+    expect run_command("history log.csv 1") == refused("there's no jam 1: the log has 0 jams")
   })
 }
 

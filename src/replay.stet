@@ -133,10 +133,12 @@ pub fn Replay.finish(take self) -> Findings {
 }
 
 // Replays all the events, and shows `watch` the floor, the events and the changes of each moment.
-pub fn replay_all(events: [Event], watch: fn(Floor, [Event], [Change])) -> Findings {
+pub fn replay_all<E>(events: [Event], watch: fn(Floor, [Event], [Change]) fails E) -> Findings {
   // The jams' waiting adds up to all the waiting that there was, and so does the squares'.
-  claim result.ledger.by_jam.values().sum() == result.ledger.total
-  claim result.ledger.by_square.values().sum() == result.ledger.total
+  claim if succeeds { result.ledger.by_jam.values().sum() == result.ledger.total }
+  claim if succeeds {
+    result.ledger.by_square.values().sum() == result.ledger.total
+  }
 
   var replay = Replay.new(events.first()?.time else Moment.epoch())
   for moment in moments(events) {

@@ -1,0 +1,102 @@
+// Tells the history of chosen jams. It replays the log a second time, since the first replay is
+// what says which jams there are.
+import unicode
+import ./changes { Change }
+import ./events { Event }
+import ./groups { Group }
+import ./jams { Jam }
+import ./ledger { JamId, Ledger }
+import ./narration { Scene }
+import ./replay { Findings, replay_all }
+import ./wording { Wording, amount, jam_number, span }
+
+pub data NoSuchJam { number: Int }
+
+// The jams with these numbers, or all of them if there are none, that had this much waiting. They
+// come in order, and once each.
+pub fn choose(findings: Findings, numbers: [Int], min_waiting: Duration) -> List<JamId> {
+  for number in numbers {
+    if not 1 <= number <= findings.jams.size { fail NoSuchJam { number } }
+  }
+
+  asked = Set.of(numbers)
+  findings.jams.filter_map(jam => {
+    is_asked = asked.is_empty() or asked.has(jam_number(jam.id))
+    if is_asked and findings.ledger.charged_to(jam.id) >= min_waiting.micros() {
+      jam.id
+    } else {
+      none
+    }
+  })
+}
+
+fn heading(jam: Jam, ledger: Ledger, words: Wording) -> Text {
+  cause: Text = match jam.cause.head {
+    :standoff(circle) => "a standoff of {words.robots(circle.robots)}"
+    :stalled(robot) => "a line behind {words.robot(robot)}"
+    :free(_) => "a wait for a free square"
+  }
+
+  period = "{words.time(jam.start)} to {words.time(jam.end)} ({span(jam.end - jam.start)})"
+  size = "up to {jam.peak.with_noun("robot")}, {amount(ledger.charged_to(jam.id))} of waiting"
+  "Jam {jam_number(jam.id)}: {cause} at {jam.cause.square}\n{period}, {size}, {jam.outcome()}\n"
+}
+
+fn head_cell(group: Group, words: Wording) -> Text {
+  match group.head {
+    :standoff(_) => "circle"
+    :stalled(robot) => words.robot(robot)
+    :free(square) => "{square}"
+  }
+}
+
+// A history that's still being put together.
+type Story { rows: List<List<Text>> = [["Time", "Robots", "Behind", "What happened"]] }
+
+fn Story.add(edit self, change: Change, time: Moment, scene: Scene, words: Wording) {
+  for i, sentence in scene.narrate(change) {
+    if i > 0 {
+      @rows.push(["", "", "", sentence])
+    } else if change.after is some(group) {
+      @rows.push([words.time(time), "{group.members.size}", head_cell(group, words), sentence])
+    } else {
+      @rows.push([words.time(time), "0", "", sentence])
+    }
+  }
+}
+
+fn Story.finish(self, jam: Jam, ledger: Ledger, words: Wording) -> Text {
+  var text = "{heading(jam, ledger, words)}\n{unicode.format_table(@rows, [:left, :right])}"
+  if jam.ending is :unfinished { text.add("The log ends with this jam still there.\n") }
+  text
+}
+
+// Passes `write` the history of each chosen jam, in order. Each goes out as soon as it can, so that
+// they're never all in memory.
+pub fn tell<E>(
+  events: [Event],
+  findings: Findings,
+  chosen: [JamId],
+  words: Wording,
+  write: fn(Str) fails E,
+) {
+  is_chosen = Set.of(chosen)
+  var stories = Map<JamId, Story>(), written = 0
+  _ = replay_all(events, (floor, moment, changes) => {
+    now = moment[0].time
+    if changes.any(change => is_chosen.has(change.jam)) {
+      scene = Scene(floor, moment, changes, words)
+      for change in changes {
+        if not is_chosen.has(change.jam) { continue }
+        stories.get_or_insert_by(change.jam, () => Story {}).add(change, now, scene, words)
+      }
+    }
+
+    while chosen.get(written) is some(id) and findings.jams[Int(id)].end <= now {
+      story = stories.swap_remove(id) else panic("a jam begins before it ends")
+      if written > 0 { write("\n\n") }
+      write(story.finish(findings.jams[Int(id)], findings.ledger, words))
+      written += 1
+    }
+  })
+}

@@ -1,0 +1,57 @@
+import ./samples { evidence_of }
+
+// Jam 1 outlasts jam 2, and is still there at the end.
+const two_jams = """
+  0 A grant 0,0
+  0 B grant 1,0
+  0 C grant 5,0
+  1 B request 0,0
+  2 D request 5,0
+  4 C release 5,0
+  5 D grant 5,0
+  7 A request 1,0
+  9 D release 5,0
+  """
+
+fn history_of(numbers: [Int], min_waiting: Duration = 0s) -> Text {
+  evidence = evidence_of(two_jams)
+  findings = replay_all(evidence.events, (_, _, _) => {})
+  chosen = choose(findings, numbers, min_waiting)
+  var text = ""
+  tell(evidence.events, findings, chosen, Wording(evidence), piece => text.add(piece))
+  text
+}
+
+test "a history runs from the jam's forming to its release" {
+  expect history_of([2]).starts_with("""
+    Jam 2: a line behind C at (5,0)
+    08:00:02 to 08:00:05 (3s), up to 1 robot, 3s of waiting, released
+
+    Time      Robots  Behind  What happened
+    08:00:02       1  C       D waits for (5,0), held by C [line 6]
+    08:00:04       1  (5,0)   C releases (5,0) [line 7]
+    08:00:05       0          D gets (5,0) [line 8]
+                              The jam is released
+
+    """)
+}
+
+test "a jam that outlasts the log says so" {
+  expect history_of([1]).contains("08:00:01 to 08:00:09 (8s), up to 2 robots, 10s of waiting")
+  expect history_of([1]).contains("A -> B -> A\nThe log ends with this jam still there.\n")
+}
+
+test "histories come once each, in the order of their numbers" {
+  both = "{history_of([1])}\n\n{history_of([2])}"
+  expect history_of([]) == both and history_of([2, 1, 2]) == both
+}
+
+test "jams with little waiting can be left out" {
+  expect history_of([], 3s) == history_of([])
+  expect history_of([], 3001ms) == history_of([1])
+}
+
+test "a number that no jam has is refused" {
+  number = each(-1, 0, 3)
+  expect history_of([1, number]) fails NoSuchJam { .. }
+}
