@@ -3,12 +3,14 @@
 import unicode
 import ./changes { Change }
 import ./events { Event }
+import ./floor { Floor }
+import ./floor_map
 import ./groups { Group }
 import ./jams { Jam }
 import ./ledger { JamId, Ledger }
 import ./narration { Scene }
 import ./replay { Findings, replay_all }
-import ./wording { Wording, amount, jam_number, span }
+import ./wording { Wording, amount, jam_number, series, span }
 
 pub data NoSuchJam { number: Int }
 
@@ -51,9 +53,12 @@ fn head_cell(group: Group, words: Wording) -> Text {
 }
 
 // A history that's still being put together.
-type Story { rows: List<List<Text>> = [["Time", "Robots", "Behind", "What happened"]] }
+type Story {
+  rows: List<List<Text>> = [["Time", "Robots", "Behind", "What happened"]],
+  maps: Text = "",
+}
 
-fn Story.add(edit self, change: Change, time: Moment, scene: Scene, words: Wording) {
+fn Story.add_rows(edit self, change: Change, time: Moment, scene: Scene, words: Wording) {
   for i, sentence in scene.narrate(change) {
     if i > 0 {
       @rows.push(["", "", "", sentence])
@@ -65,10 +70,29 @@ fn Story.add(edit self, change: Change, time: Moment, scene: Scene, words: Wordi
   }
 }
 
+// The moments that get a map.
+fn occasions(jam: Jam, time: Moment) -> List<Text> {
+  var names = List<Text>()
+  if time == jam.start { names.push("as it formed") }
+  if time == jam.cause.start and time != jam.start {
+    is_standoff = jam.cause.head is :standoff(_)
+    names.push(if is_standoff { "as its circle closed" } else { "as its longest hold-up began" })
+  }
+
+  if time == jam.peak_time { names.push("at its largest") }
+  names
+}
+
+fn Story.add_map(edit self, jam: Jam, group: Group, time: Moment, floor: Floor, words: Wording) {
+  names = occasions(jam, time)
+  if names.is_empty() { return }
+  @maps.add("\n{words.time(time)}, {series(names)}\n{floor_map.draw(floor, group, words)}")
+}
+
 fn Story.finish(self, jam: Jam, ledger: Ledger, words: Wording) -> Text {
   var text = "{heading(jam, ledger, words)}\n{unicode.format_table(@rows, [:left, :right])}"
   if jam.ending is :unfinished { text.add("The log ends with this jam still there.\n") }
-  text
+  text + @maps
 }
 
 // Passes `write` the history of each chosen jam, in order. Each goes out as soon as it can, so that
@@ -88,7 +112,9 @@ pub fn tell<E>(
       scene = Scene(floor, moment, changes, words)
       for change in changes {
         if not is_chosen.has(change.jam) { continue }
-        stories.get_or_insert_by(change.jam, () => Story {}).add(change, now, scene, words)
+        edit story = stories.get_or_insert_by(change.jam, () => Story {})
+        story.add_rows(change, now, scene, words)
+        story.add_map(findings.jams[Int(change.jam)], change.after else continue, now, floor, words)
       }
     }
 

@@ -41,6 +41,11 @@ test "a jam that outlasts the log says so" {
   expect history_of([1]).contains("A -> B -> A\nThe log ends with this jam still there.\n")
 }
 
+test "there's a map of the jam as it formed, as its circle closed and at its largest" {
+  expect history_of([1]).contains("\n08:00:01, as it formed\nLine behind A,")
+  expect history_of([1]).contains("\n08:00:07, as its circle closed and at its largest\nStandoff:")
+}
+
 test "histories come once each, in the order of their numbers" {
   both = "{history_of([1])}\n\n{history_of([2])}"
   expect history_of([]) == both and history_of([2, 1, 2]) == both

@@ -4,6 +4,7 @@ import io
 import system
 import ./events { Evidence }
 import ./faults { list_faults }
+import ./floor_map
 import ./history
 import ./intersections { Traffic }
 import ./reading
@@ -85,8 +86,8 @@ fn print_history(
     fail BadInput { message }
   }
 
-  if chosen.is_empty() { write("No jams to show.\n") }
   history.tell(evidence.events, findings, chosen, words, text => write(text))
+  write(if chosen.is_empty() { "No jams to show.\n" } else { "\n{floor_map.legend}" })
   findings
 }
 
