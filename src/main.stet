@@ -10,6 +10,7 @@ import ./intersections { Traffic }
 import ./reading
 import ./replay { Findings, replay_all }
 import ./report
+import ./snapshot
 import ./wording { Wording }
 
 // Rebuilds warehouse robot traffic jams from a log of floor square requests.
@@ -18,9 +19,12 @@ data Options { command: Command }
 Options is cli.Cli { command as "COMMAND" }
 
 type Command =
-  | report(log: cli.FileOrDash, ReportOptions)  // list the worst jams and intersections
-  // tell these jams' stories, or all
+  // list the worst jams and intersections
+  | report(log: cli.FileOrDash, ReportOptions)
+  // tell the history of these jams, or of all of them
   | history(log: cli.FileOrDash, jams: List<Int>, HistoryOptions)
+  // draw every jam as it stood at one time
+  | map(log: cli.FileOrDash, time: Text)
 
 type RowCount = Int where it >= 1
 
@@ -91,9 +95,23 @@ fn print_history(
   findings
 }
 
+fn print_maps(
+  evidence: Evidence,
+  time: Str,
+  words: Wording,
+  write: fn([u8]) fails io.Error,
+) -> Findings {
+  moment = snapshot.parse_time(time, evidence.events, words) catch problem {
+    fail BadInput { message: problem.message }
+  }
+
+  write(snapshot.draw_all(evidence.events, moment, words))
+  replay_all(evidence.events, (_, _, _) => {})
+}
+
 fn Command.log(self) -> read cli.FileOrDash {
   match self {
-    :report(log, _) | :history(log, _, _) => log
+    :report(log, _) | :history(log, _, _) | :map(log, _) => log
   }
 }
 
@@ -104,6 +122,7 @@ fn run(command: Command, write: fn([u8]) fails io.Error) -> Exit {
   findings = match command {
     :report(_, options) => print_report(evidence, options, words, write)
     :history(_, numbers, options) => print_history(evidence, numbers, options, words, write)
+    :map(_, time) => print_maps(evidence, time, words, write)
   }
 
   write(list_faults(findings, words))

@@ -27,9 +27,10 @@ test "the log comes from a file or from standard input" with scenarios {
   })
 }
 
-test "a log that can't be read gives a reason and no report" with scenarios {
+test "a bad log or argument gives a reason and no report" with scenarios {
   with_tool(() => {
     expect run_command("report log.csv --top 0").exit_code == 2
+    expect run_command("map log.csv 09:00:00") == refused("the log doesn't cover that time")
     expect run_command("report x") == refused("\"x\": no such file or folder")
     expect run_command("report -", input: "{one_grant}2027-01-05T08:00:01Z,hop,R1,0,0")
       == refused("line 3: the event must be request, grant, release or rescue")
@@ -38,7 +39,7 @@ test "a log that can't be read gives a reason and no report" with scenarios {
 
 test "every command reports two robots on one square, with exit code 1" with scenarios {
   with_tool(() => {
-    arguments = each("report - --top 1", "history - --min-waiting 1h")
+    arguments = each("report - --top 1", "history - --min-waiting 1h", "map - 08:00:00")
     run = run_command(arguments, input: "{one_grant}2027-01-05T08:00:01Z,grant,R2,0,0")
     expect run.exit_code == 1 and run.stdout.contains("R2 got it while R1 held it")
   })
