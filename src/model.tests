@@ -1,11 +1,15 @@
 // Compares the replay with a slow model, which works out every second from the start of the log.
-// The model is written from README.md's words, and calls none of the program's logic.
+// The model is written from README.md's words, and World calls none of the program's logic.
 import random
-import ./events { Action, Event, Robot, Square }
+import time
+import ./events { Action, Event, Evidence, Names, Robot, Square }
 import ./groups { Group }
+import ./history
 import ./ledger { JamId }
+import ./narration { Scene }
 import ./replay { Replay, moments, replay_all }
 import ./samples { at, square }
+import ./wording { Wording }
 
 const robot_count = 6
 const square_count = 8
@@ -194,6 +198,46 @@ test "in a sound log, the order of different robots' lines at one time changes n
   one = replay_all(events, (_, _, _) => {})
   other = replay_all(reordered, (_, _, _) => {})
   expect one.jams == other.jams and one.ledger.by_jam == other.ledger.by_jam
+}
+
+// Each robot's name is its number.
+fn wording_for(events: [Event]) -> Wording {
+  Wording(Evidence { events, names: Names { by_robot: List.filled_by(robot_count, n => "{n}") } })
+}
+
+test "every circle that a history prints stood at the time beside it" (seed: u32, is_faulty: Bool) {
+  events = random_log(seed, is_faulty)
+  findings = replay_all(events, (_, _, _) => {})
+  var text = ""
+  chosen = history.choose(findings, [], 0s)
+  history.tell(events, findings, chosen, wording_for(events), piece => text.add(piece))
+
+  var now = at(0), circles = 0
+  for line in text.lines() {
+    now = time.parse("2027-01-05T{line.first_bytes(8)}Z") else now
+    circle = line.cut_text("Standoff: ").1 else continue
+    robots = circle.words().filter_map(word => word.to_int()).map(number => Robot(number))
+    world = world_at(events, now)
+    expect robots.size > 2 and robots.first() == robots.last()
+    for i in 1..robots.size { expect world.ahead_of(robots[i - 1]).first() == robots[i] }
+    circles += 1
+  }
+
+  expect circles >= findings.jams.count(jam => jam.cause.head is :standoff(_))
+}
+
+test "no change to a jam's head or members goes untold" (seed: u32, is_faulty: Bool) {
+  events = random_log(seed, is_faulty)
+  words = wording_for(events)
+  _ = replay_all(events, (floor, moment, changes) => {
+    scene = Scene(floor, moment, changes, words)
+    for change in changes {
+      is_same = change.before?.head == change.after?.head
+        and change.arrivals.is_empty()
+        and change.departures.is_empty()
+      expect is_same or not scene.narrate(change).is_empty()
+    }
+  })
 }
 
 test "the random logs have standoffs, joins and splits in them" {
