@@ -45,6 +45,20 @@ test "every command reports two robots on one square, with exit code 1" with sce
   })
 }
 
+const example: [u8] = embed "../examples/crossing.csv"
+
+test "the example's standoff grows, is joined, is rescued and breaks apart" with scenarios {
+  with_tool(() => {
+    run = run_command("history - 1", input: example)
+    expect run.exit_code == 0 and run.stdout.starts_with("""
+      Jam 1: a standoff of R1, R2, R3 and R4 at (3,4)
+      08:00:04 to 08:01:42 (1m38s), up to 9 robots, 11m42s of waiting, released after 1 rescue
+      """)
+    step = each("Joined by jam 2: R8 and R9", "R3 is rescued", "Jam 4 breaks away: R4 and R5")
+    expect run.stdout.contains(step)
+  })
+}
+
 test "history says when there's nothing to tell" with scenarios {
   with_tool(() => {
     expect run_command("history log.csv") == CommandResult { stdout: "No jams to show.\n" }

@@ -22,6 +22,9 @@ printf 'time,event,robot,x,y\n2027-01-05T08:00:00Z,grant,R1,0,0\n' > log.csv
 expect_exit 0 "$PROGRAM" report log.csv
 expect_text out '1 event from 1 robot'
 
+expect_exit 3 sh -c '"$PROGRAM" report log.csv > /dev/full'
+expect_text err 'the output is incomplete'
+
 expect_exit 2 "$PROGRAM" report missing
 expect_text err 'no such file or folder'
 
