@@ -21,3 +21,22 @@ SPEC.md is a brief, and comes with no sample log. These are the choices to confi
 4. Robots are in the same jam exactly when their waits link them, and a jam with a circle in it is
    never passed off as a line behind a stalled robot.
 5. A line of the log that can't be understood is never skipped or guessed at.
+
+## Other rules that a user would notice
+- Jams are numbered in the order that they begin, and the numbers don't depend on any option.
+- When jams join or break apart, a number stays with the jam's head if that's unchanged. Otherwise
+  it goes with the most robots, and the older jam wins a tie.
+- A rerouted robot is still in the same wait. One that gets its square and asks for the next begins
+  a new wait, even at the same time.
+- A jam that ever had a circle is listed as a standoff, under its longest circle, with all of its
+  waiting. Any other jam is listed under the head that it had for the longest stretch.
+- A jam's rescues are those of its waiting robots, and of the stalled robot at its head.
+- If a square is held twice, its waiters wait for the robot that got it last. A circle through such
+  a square is marked as in doubt in histories and maps.
+- A grant needs no request, so a log can begin by granting each robot the square that it stands on.
+  Without those lines, each robot's first release is a fault.
+- A jam that's still there when the log ends is measured up to the log's last time.
+- Times are kept to the microsecond. Dates are left out if the whole log is on one day in UTC.
+- A history has maps of the jam as it formed, as it got the head that it's listed under, and at its
+  largest. Maps are cropped to 14 squares each way around the head, and y grows down the page.
+- `map` refuses a time before the log's first event or after its last.
