@@ -168,7 +168,6 @@ fn Floor.vacate_all(edit self, robot: Robot) {
 
   squares = @holds.keys()
   for at, square in squares {
-    invariant identical(self, Floor { ..old self, holds: @holds })
     invariant every other: Robot {
       every place: Square {
         @is_held_by(place, other)

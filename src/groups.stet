@@ -41,6 +41,7 @@ fn circle_through(floor: Floor, first: Robot) -> Circle {
 
   var robots: List<Robot> = [first]
   loop {
+    // Each robot so far waits for the next, so getting back to the first closes the circle.
     invariant robots.size > 0 and robots[0] == first and is_chain(floor, robots)
 
     next = floor.blocker(robots[robots.size - 1]) else panic("the first robot is on a circle")
