@@ -27,3 +27,22 @@ test "a double hold that's over within its own moment is still a fault" {
   expect faults_of("0 A grant 0,0\n1 B grant 0,0\n1 A release 0,0")
     .contains("B got it while A held it (since line 2), though A let go at the same time\n")
 }
+
+// Each of B's passes over a square that A never released is a double hold.
+test "every fault is listed, however many there are" {
+  var script = "0 A grant 0,0\n", double_holds = "", strays = ""
+  for n in 0..1200 {
+    script.add("1 B grant 0,0\n1 B release 0,0\n1 C release {n},1\n")
+    double_holds.add("  line {3 * n + 3}, 08:00:01, square (0,0): ")
+    double_holds.add("B got it while A held it (since line 2)\n")
+    strays.add("  line {3 * n + 5}, 08:00:01, square ({n},1): C released it\n")
+  }
+
+  expect faults_of(script) == """
+
+    Fault in the evidence: two robots held one square (1,200 times)
+    {double_holds}
+    Fault in the evidence: a robot released a square that it didn't hold (1,200 times)
+    {strays}
+    """
+}

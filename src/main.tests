@@ -45,6 +45,28 @@ test "every command reports two robots on one square, with exit code 1" with sce
   })
 }
 
+test "every command ends with the whole list of faults" with scenarios {
+  with_tool(() => {
+    var log = copy one_grant, listing = "two robots held one square (300 times)\n"
+    for n in 2..=301 {
+      log.add("2027-01-05T08:00:01Z,grant,R{n},0,0\n")
+      listing.add("  line {n + 1}, 08:00:01, square (0,0): ")
+      listing.add("R{n} got it while R{n - 1} held it (since line {n})\n")
+    }
+
+    arguments = each("report - --top 1", "history - --min-waiting 1h", "map - 08:00:00")
+    run = run_command(arguments, input: log)
+    expect run.exit_code == 1 and run.stdout.ends_with(listing)
+  })
+}
+
+test "a stray release is enough for exit code 1" with scenarios {
+  with_tool(() => {
+    run = run_command("report -", input: "{one_grant}2027-01-05T08:00:01Z,release,R2,0,0")
+    expect run.exit_code == 1 and run.stdout.contains("Evidence  1 fault, listed below\n")
+  })
+}
+
 const example: [u8] = embed "../examples/crossing.csv"
 
 test "the example's standoff grows, is joined, is rescued and breaks apart" with scenarios {

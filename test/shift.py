@@ -12,7 +12,7 @@ ROBOTS, MINUTES = map(int, sys.argv[1:3]) if len(sys.argv) > 1 else (300, 45)
 END_MS = MINUTES * 60_000
 SIDE = 6 * int(ROBOTS**0.5)  # One-way aisles run along every third row and column, and wrap around.
 RESCUE_AFTER_MS = 120_000
-PLANTED_FAULTS = 3
+PLANTED_FAULTS = ROBOTS // 2
 
 
 def next_square(square, rng):
