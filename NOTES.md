@@ -36,6 +36,8 @@ SPEC.md is a brief, and comes with no sample log. These are the choices to confi
 - A grant needs no request, so a log can begin by granting each robot the square that it stands on.
   Without those lines, each robot's first release is a fault.
 - A jam that's still there when the log ends is measured up to the log's last time.
+- A quoted cell may run over several lines, but is refused if one of those lines, or a part of one
+  between commas, is a time. Two stray quotes could otherwise hide all the events between them.
 - Times are kept to the microsecond. Dates are left out if the whole log is on one day in UTC.
 - A history has maps of the jam as it formed, as it got the head that it's listed under, and at its
   largest. Maps are cropped to 14 squares each way around the head, and y grows down the page.

@@ -6,6 +6,7 @@ import ./events { Action, Event, Evidence, Names, Robot, Square }
 
 pub type Problem =
   | not_csv(csv.ErrorKind)
+  | swallowed_event
   | no_header
   | missing_column(Text)
   | repeated_column(Text)
@@ -18,6 +19,7 @@ pub type Problem =
 pub fn Problem.message(self) -> Text {
   match self {
     :not_csv(kind) => "{kind.message()}"
+    :swallowed_event => "a quoted cell runs over several lines, and seems to have an event in it"
     :no_header => "expected a header with the columns time, event, robot, x and y"
     :missing_column(name) => "the header has no column named {name}"
     :repeated_column(name) => "the header has more than one column named {name}"
@@ -94,6 +96,13 @@ fn parse_event(row: [Text], line: Int, columns: Columns, edit robots: Set<Text>)
   }
 }
 
+// Two stray quotes in a column of notes are valid CSV, but make one cell of all the events between
+// them. Those are told from a real note of several lines by their times.
+fn swallows_event(cell: Str) -> Bool {
+  cell.has('\n')
+    and cell.lines().any(line => line.split(',').any(part => time.parse(part.trim()) is not none))
+}
+
 // Takes a log a line at a time, so that a whole shift's text never has to be in memory.
 pub type Reader {
   rows: csv.LineReader,
@@ -115,6 +124,7 @@ fn Reader.accept(edit self, outcome: csv.LineResult) {
 }
 
 fn Reader.add_row(edit self) {
+  if @rows.row.any(cell => swallows_event(cell)) { fail Problem.swallowed_event }
   if @columns is some(columns) {
     @events.push(parse_event(@rows.row, @rows.line, columns, edit @robots))
   } else {

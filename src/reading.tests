@@ -65,6 +65,33 @@ test "a line that can't be understood is refused" {
   expect refusal("2027-01-05T08:00:00Z,grant,\"a,0,0") == :not_csv(:unclosed_quote)
 }
 
+test "stray quotes in a column of notes can't hide the events between them" {
+  expect read_all("""
+    time,event,robot,x,y,note
+    2027-01-05T08:00:00Z,grant,a,0,0,"slow
+    2027-01-05T08:00:01Z,grant,b,0,0,gap of 5"
+    """) fails InvalidLine { line: 2, problem: :swallowed_event }
+  expect read_all("""
+    note,time,event,robot,x,y
+    "slow,2027-01-05T08:00:00Z,grant,a,0,0
+    gap of 5",2027-01-05T08:00:01Z,grant,b,0,0
+    """) fails InvalidLine { line: 2, problem: :swallowed_event }
+  expect read_all("""
+    time,event,robot,x,y,"note
+    2027-01-05T08:00:01Z,grant,b,0,0,gap of 5"
+    """) fails InvalidLine { line: 1, problem: :swallowed_event }
+}
+
+test "a note may have several lines" {
+  evidence = read_all("""
+    note,time,event,robot,x,y
+    "wheel jammed,
+    since 2027-01-05T07:00:00Z",2027-01-05T08:00:00Z,rescue,a,,
+    "2027-01-05T07:00:00Z",2027-01-05T08:00:01Z,grant,b,0,0
+    """)
+  expect evidence.events.map(event => event.line) == [2, 4]
+}
+
 test "a log needs a header with each column once" {
   expect read_all("") fails InvalidLine { line: 1, problem: :no_header }
   expect read_all("time,event,x,y") fails InvalidLine { line: 1, problem: :missing_column("robot") }
