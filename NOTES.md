@@ -13,6 +13,9 @@ SPEC.md is a brief, and comes with no sample log. These are the choices to confi
   granted one line before its release is still reported as held twice.
 - **Which squares are intersections?** The log has no floor plan, so we count a square that has
   traffic on three or four sides.
+- **Which square should a jam be listed at, if its head blocks several?** The rule below is
+  repeatable, but needn't pick the square with the most waiting, nor one that a standoff's own
+  circle wants. The tables of squares don't depend on it.
 
 ## Rules that must always hold
 1. A standoff is reported only when all the waits in its circle existed at the same moment.
@@ -23,13 +26,22 @@ SPEC.md is a brief, and comes with no sample log. These are the choices to confi
 5. A line of the log that can't be understood is never skipped or guessed at.
 
 ## Other rules that a user would notice
-- Jams are numbered in the order that they begin, and the numbers don't depend on any option.
+- Where robots break a tie, the *first* robot is the one whose name comes first in the log's lines.
+- Jams are numbered in the order that they begin, and then by their first waiting robots. The
+  numbers don't depend on any option.
 - When jams join or break apart, a number stays with the jam's head if that's unchanged. Otherwise
-  it goes with the most robots, and the older jam wins a tie.
+  it goes with the most robots. The older jam wins a tie, and then the piece with the first robot.
+  A jam whose waits have all ended is over, even if others begin at once behind the same head.
+- A jam that ends with some of its robots still waiting "joined" the jam that got the most of them,
+  or the oldest of those that tie.
 - A rerouted robot is still in the same wait. One that gets its square and asks for the next begins
   a new wait, even at the same time.
 - A jam that ever had a circle is listed as a standoff, under its longest circle, with all of its
-  waiting. Any other jam is listed under the head that it had for the longest stretch.
+  waiting. Any other jam is listed under the head that it had for the longest stretch. The
+  earlier stretch wins a tie.
+- A jam's `At` is a square that's wanted directly at that head, just before the stretch ends. If a
+  stalled robot blocks several, it's the one that the first of their robots wants. For a standoff,
+  the same goes for the squares of the circle's first robot.
 - A jam's rescues are those of its waiting robots, and of the stalled robot at its head.
 - If a square is held twice, its waiters wait for the robot that got it last. A circle through such
   a square is marked as in doubt in histories and maps.

@@ -62,3 +62,19 @@ test "a robot can move between two jams that both go on" {
   expect changes[0].departures == [Move { robot: Robot(2), other: JamId(1) }]
   expect changes[1].arrivals == [Move { robot: Robot(2), other: JamId(0) }]
 }
+
+test "of two equal pieces under new heads, the first goes on" {
+  changes = changes_between([line_of(90, [1, 2])], [line_of(91, [1]), line_of(92, [2])])
+  expect changes.map(change => change.after?.head) == [:stalled(Robot(91)), :stalled(Robot(92))]
+}
+
+test "a jam joins the one that got most of its robots, or else the oldest" {
+  (older, younger) = (some(JamId(1)), some(JamId(2)))
+  expect partner_among([older, younger, younger, none, none, none]) == younger
+  expect partner_among([younger, older]) == older
+  expect partner_among([none]) is none
+}
+
+fn partner_among(others: [JamId?]) -> JamId? {
+  main_partner(others.map(other => Move { robot: Robot(0), other }))
+}

@@ -14,9 +14,9 @@ import ./wording { Wording }
 const robot_count = 6
 const square_count = 8
 
-data World { holds: List<(Robot, Square)> = [], wants: List<(Robot, Square)> = [] }
+pub data World { holds: List<(Robot, Square)> = [], wants: List<(Robot, Square)> = [] }
 
-fn World.apply(edit self, event: Event) {
+pub fn World.apply(edit self, event: Event) {
   robot = event.robot
   match event.action {
     :request(place) => {
@@ -39,12 +39,14 @@ fn World.apply(edit self, event: Event) {
   }
 }
 
-fn World.wanted(self, robot: Robot) -> Square? { @wants.first_where(want => want.0 == robot)?.1 }
+pub fn World.wanted(self, robot: Robot) -> Square? {
+  @wants.first_where(want => want.0 == robot)?.1
+}
 
-fn World.holder(self, place: Square) -> Robot? { @holds.last_where(hold => hold.1 == place)?.0 }
+pub fn World.holder(self, place: Square) -> Robot? { @holds.last_where(hold => hold.1 == place)?.0 }
 
 // The robots that this one waits for, directly or not, nearest first.
-fn World.ahead_of(self, start: Robot) -> List<Robot> {
+pub fn World.ahead_of(self, start: Robot) -> List<Robot> {
   var ahead = List<Robot>(), robot = start
   for _ in 0..robot_count {
     robot = @holder(@wanted(robot) else break) else break
@@ -54,9 +56,9 @@ fn World.ahead_of(self, start: Robot) -> List<Robot> {
   ahead
 }
 
-fn World.is_in_circle(self, robot: Robot) -> Bool { @ahead_of(robot).has(robot) }
+pub fn World.is_in_circle(self, robot: Robot) -> Bool { @ahead_of(robot).has(robot) }
 
-fn World.are_linked(self, one: Robot, other: Robot) -> Bool {
+pub fn World.are_linked(self, one: Robot, other: Robot) -> Bool {
   ([one] + @ahead_of(one)).any(left => {
     ([other] + @ahead_of(other)).any(right => {
       left == right or (@wanted(left) is not none and @wanted(left) == @wanted(right))
@@ -64,7 +66,7 @@ fn World.are_linked(self, one: Robot, other: Robot) -> Bool {
   })
 }
 
-fn World.bottleneck(self, robot: Robot) -> Square {
+pub fn World.bottleneck(self, robot: Robot) -> Square {
   place = @wanted(robot) else panic("it's waiting")
   holder = @holder(place) else return place
   if @wanted(holder) is none or @is_in_circle(holder) { place } else { @bottleneck(holder) }
@@ -80,7 +82,7 @@ fn world_at(events: [Event], time: Moment) -> World {
 }
 
 // A crowded floor, with several events at most moments. A faulty log may grant any square.
-fn random_log(seed: u32, is_faulty: Bool) -> List<Event> {
+pub fn random_log(seed: u32, is_faulty: Bool) -> List<Event> {
   var rng = random.new(seed), events = List<Event>(), world = World {}, second = 0
   for line in 0..120 {
     second += rng.below(3)
@@ -201,7 +203,7 @@ test "in a sound log, the order of different robots' lines at one time changes n
 }
 
 // Each robot's name is its number.
-fn wording_for(events: [Event]) -> Wording {
+pub fn wording_for(events: [Event]) -> Wording {
   Wording(Evidence { events, names: Names { by_robot: List.filled_by(robot_count, n => "{n}") } })
 }
 

@@ -64,3 +64,21 @@ test "a standoff on the log's last line is still a standoff" {
 test "an empty log has no jams" {
   expect replay_all([], (_, _, _) => {}).jams.is_empty()
 }
+
+test "of two heads that a jam had for equally long, it's listed under the earlier" {
+  [jam] = findings_of("1 B request 0,0\n5 B request 2,0\n9 B release 2,0").jams
+    else panic("expected one jam")
+  expect (jam.cause.head, jam.cause.start) == (:stalled(a), at(1))
+}
+
+test "a jam whose head blocks several squares is at the first robot's, as the stretch ends" {
+  both = "0 A grant 0,1\n1 C request 0,0\n1 D request 0,0\n8 B request 0,1\n"
+  expect findings_of("{both}9 A rescue").jams[0].cause.square == square(0, 1)
+  expect findings_of("{both}9 B release 0,1\n10 A rescue").jams[0].cause.square == square(0)
+}
+
+test "a standoff is at a square of its first robot, which a robot outside the circle may want" {
+  circle = "0 B grant 1,1\n1 C request 1,0\n1 B request 2,0\n"
+  expect findings_of("{circle}2 D request 1,1\n3 B rescue").jams[0].cause.square == square(1)
+  expect findings_of("{circle}2 A request 1,1\n3 B rescue").jams[0].cause.square == square(1, 1)
+}

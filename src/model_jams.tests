@@ -1,0 +1,191 @@
+// Compares all that is said of each jam with a slow model, which numbers and follows the jams
+// itself. It is written from NOTES.md, and looks at the whole floor afresh at every moment.
+import ./events { Event, Robot, Square }
+import ./groups { Head }
+import ./jams { Jam }
+import ./model { World, random_log }
+import ./replay { replay_all }
+
+type Front = circle(List<Robot>) | behind(Robot) | free(Square)
+
+// The robots of one jam at one moment, in order. A wait goes by the line that began it.
+data Crowd { robots: List<Robot>, waits: List<Int>, front: Front, at: Square }
+
+fn front_of(world: World, robots: [Robot]) -> Front {
+  if robots.first_where(robot => world.is_in_circle(robot)) is some(first) {
+    return :circle([first] + world.ahead_of(first).split_where(robot => robot == first)[0])
+  }
+
+  last = world.ahead_of(robots[0]).last() else robots[0]
+  if world.wanted(last) is some(place) { :free(place) } else { :behind(last) }
+}
+
+fn square_at(world: World, robots: [Robot], front: Front) -> Square {
+  blocker = match front {
+    :circle(circle) => circle[0]
+    :behind(robot) => robot
+    :free(place) => return place
+  }
+
+  wanted = robots.filter_map(robot => world.wanted(robot))
+  wanted.first_where(place => world.holder(place) == blocker) else panic("someone is behind it")
+}
+
+fn crowds_of(world: World, began: Map<Robot, Int>) -> List<Crowd> {
+  waiting = began.keys().sorted_by(robot => Int(robot))
+  waiting.filter_map(first => {
+    robots = waiting.filter(other => world.are_linked(first, other))
+    if robots[0] != first { return none }
+    front = front_of(world, robots)
+    waits = robots.map(robot => began[robot])
+    Crowd { robots, waits, front, at: square_at(world, robots, front) }
+  })
+}
+
+fn Crowd.shared_waits(self, other: Crowd) -> Int { @waits.count(wait => other.waits.has(wait)) }
+
+// The jam that shares the most waits with the crowd, or the oldest of those that tie.
+fn partner(crowd: Crowd, jams: Map<Int, Crowd>) -> Int? {
+  var best: Int? = none, most = 0
+  for jam in jams.keys().sorted() {
+    shared = crowd.shared_waits(jams[jam])
+    if shared > most { (best, most) = (jam, shared) }
+  }
+
+  best
+}
+
+// Hands on one number at a time, to the crowd with the best right to it, and then makes new ones.
+fn number(before: Map<Int, Crowd>, crowds: [Crowd], jam_count: Int) -> Map<Int, Crowd> {
+  var after = Map<Int, Crowd>(), left = copy crowds
+  loop {
+    var rights = List<(Bool, Int, Int, Int)>()
+    for jam, was in before {
+      for position, crowd in left {
+        if not after.has(jam) and crowd.shared_waits(was) > 0 {
+          rights.push((crowd.front == was.front, crowd.shared_waits(was), -jam, -position))
+        }
+      }
+    }
+
+    (_, _, jam, position) = rights.max() else break
+    after[-jam] = left.remove(-position)
+  }
+
+  for position, crowd in left { after[jam_count + position] = crowd }
+  after
+}
+
+data Stretch { front: Front, at: Square, start: Moment, end: Moment }
+
+// Jams go by their positions, which count from 0.
+data Record {
+  broke_from: Int?,
+  joined: Int? = none,
+  is_over: Bool = false,
+  rescues: Int = 0,
+  waiting: Duration = 0s,
+  sizes: List<(Moment, Int)> = [],
+  stretches: List<Stretch> = [],
+}
+
+fn Record.start(self) -> Moment { @stretches[0].start }
+
+fn Record.end(self) -> Moment { @stretches[@stretches.size - 1].end }
+
+fn Record.peak(self) -> (Moment, Int) {
+  most = @sizes.map(size => size.1).max()
+  @sizes.first_where(size => size.1 == most) else panic("it had a size")
+}
+
+fn Record.cause(self) -> Stretch {
+  circles = @stretches.filter(stretch => stretch.front is :circle(_))
+  rivals = if circles.is_empty() { @stretches } else { circles }
+  longest = rivals.map(stretch => stretch.end - stretch.start).max()
+  rivals.first_where(stretch => stretch.end - stretch.start == longest) else panic("it had a head")
+}
+
+// The jam is this crowd from `now` until `next`.
+fn Record.extend(edit self, crowd: Crowd, now: Moment, next: Moment) {
+  start = if @stretches.last()?.front == crowd.front { @stretches.pop()?.start } else { none }
+  @stretches.push(Stretch { front: crowd.front, at: crowd.at, start: start else now, end: next })
+  @sizes.push((now, crowd.robots.size))
+  @waiting += (next - now) * crowd.robots.size
+}
+
+fn records_of(events: [Event]) -> List<Record> {
+  var times = events.map(event => event.time)
+  times.dedup()
+
+  var world = World {}, began = Map<Robot, Int>()
+  var records = List<Record>(), before = Map<Int, Crowd>()
+  for position, now in times {
+    for event in events.filter(event => event.time == now) {
+      world.apply(event)
+      began.retain((robot, _) => world.wanted(robot) is not none)
+      if world.wanted(event.robot) is not none { _ = began.get_or_insert(event.robot, event.line) }
+      for jam, crowd in before {
+        is_in_jam = crowd.robots.has(event.robot) or crowd.front == :behind(event.robot)
+        if event.action is :rescue(_) and is_in_jam { records[jam].rescues += 1 }
+      }
+    }
+
+    after = number(before, crowds_of(world, began), records.size)
+    for jam, crowd in before {
+      if not after.has(jam) {
+        (records[jam].is_over, records[jam].joined) = (true, partner(crowd, after))
+      }
+    }
+
+    for jam, crowd in after {
+      if jam == records.size { records.push(Record { broke_from: partner(crowd, before) }) }
+      records[jam].extend(crowd, now, times.get(position + 1) else now)
+    }
+
+    before = after
+  }
+
+  records
+}
+
+fn as_front(head: Head) -> Front {
+  match head {
+    :standoff(circle) => :circle(circle.robots)
+    :stalled(robot) => :behind(robot)
+    :free(place) => :free(place)
+  }
+}
+
+fn check_jam(jam: Jam, record: Record) {
+  expect (jam.start, jam.end) == (record.start(), record.end())
+  expect (jam.peak_time, jam.peak) == record.peak()
+  expect jam.rescues == record.rescues
+  expect jam.broke_from.map(other => Int(other)) == record.broke_from
+  match jam.ending {
+    :unfinished => expect not record.is_over
+    :released => expect record.is_over and record.joined is none
+    :joined(other) => expect record.joined == Int(other)
+  }
+
+  expect record.cause() == Stretch {
+    front: as_front(jam.cause.head),
+    at: jam.cause.square,
+    start: jam.cause.start,
+    end: jam.cause.start + jam.cause.lasted,
+  }
+}
+
+test "each jam's number, head, square, rescues and outcome are the model's" (
+  seed: u32,
+  is_faulty: Bool,
+) {
+  events = random_log(seed, is_faulty)
+  findings = replay_all(events, (_, _, _) => {})
+  records = records_of(events)
+  expect findings.jams.size == records.size
+  for position, jam in findings.jams {
+    expect Int(jam.id) == position
+    expect findings.ledger.charged_to(jam.id) == records[position].waiting.micros()
+    check_jam(jam, records[position])
+  }
+}
