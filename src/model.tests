@@ -3,6 +3,7 @@
 import random
 import time
 import ./events { Action, Event, Evidence, Names, Robot, Square }
+import ./faults { list_faults }
 import ./groups { Group }
 import ./history
 import ./ledger { JamId }
@@ -72,7 +73,7 @@ pub fn World.bottleneck(self, robot: Robot) -> Square {
   if @wanted(holder) is none or @is_in_circle(holder) { place } else { @bottleneck(holder) }
 }
 
-fn world_at(events: [Event], time: Moment) -> World {
+pub fn world_at(events: [Event], time: Moment) -> World {
   var world = World {}
   for event in events {
     if event.time <= time { world.apply(event) }
@@ -188,10 +189,15 @@ test "the double holds are exactly the model's" (seed: u32, is_faulty: Bool) {
     if is_shared { lines.push(event.line) }
   }
 
-  faults = replay_all(events, (_, _, _) => {}).faults
+  findings = replay_all(events, (_, _, _) => {})
+  faults = findings.faults
   expect faults.filter(fault => fault.flaw is :held_twice(_)).map(fault => fault.event.line)
     == lines
   expect is_faulty or faults.is_empty()
+
+  listing = list_faults(findings, wording_for(events))
+  printed = listing.lines().filter(line => line.contains(" got it while "))
+  expect printed.map(line => line.cut(',').0.trim_prefix("  line ").to_int() else -1) == lines
 }
 
 test "in a sound log, the order of different robots' lines at one time changes no jam" (seed: u32) {

@@ -1,10 +1,14 @@
 // Compares all that is said of each jam with a slow model, which numbers and follows the jams
 // itself. It is written from NOTES.md, and looks at the whole floor afresh at every moment.
-import ./events { Event, Robot, Square }
+import ./events { Event, Evidence, Names, Robot, Square }
 import ./groups { Head }
+import ./history
 import ./jams { Jam }
-import ./model { World, random_log }
+import ./model { World, random_log, wording_for, world_at }
 import ./replay { replay_all }
+import ./report
+import ./snapshot
+import ./wording { amount, series, span }
 
 type Front = circle(List<Robot>) | behind(Robot) | free(Square)
 
@@ -85,7 +89,7 @@ data Record {
   is_over: Bool = false,
   rescues: Int = 0,
   waiting: Duration = 0s,
-  sizes: List<(Moment, Int)> = [],
+  crowds: List<(Moment, Crowd)> = [],
   stretches: List<Stretch> = [],
 }
 
@@ -94,8 +98,9 @@ fn Record.start(self) -> Moment { @stretches[0].start }
 fn Record.end(self) -> Moment { @stretches[@stretches.size - 1].end }
 
 fn Record.peak(self) -> (Moment, Int) {
-  most = @sizes.map(size => size.1).max()
-  @sizes.first_where(size => size.1 == most) else panic("it had a size")
+  sizes = @crowds.map(((time, crowd)) => (time, crowd.robots.size))
+  most = sizes.map(size => size.1).max()
+  sizes.first_where(size => size.1 == most) else panic("it had a size")
 }
 
 fn Record.cause(self) -> Stretch {
@@ -109,7 +114,7 @@ fn Record.cause(self) -> Stretch {
 fn Record.extend(edit self, crowd: Crowd, now: Moment, next: Moment) {
   start = if @stretches.last()?.front == crowd.front { @stretches.pop()?.start } else { none }
   @stretches.push(Stretch { front: crowd.front, at: crowd.at, start: start else now, end: next })
-  @sizes.push((now, crowd.robots.size))
+  @crowds.push((now, crowd))
   @waiting += (next - now) * crowd.robots.size
 }
 
@@ -187,5 +192,122 @@ test "each jam's number, head, square, rescues and outcome are the model's" (
     expect Int(jam.id) == position
     expect findings.ledger.charged_to(jam.id) == records[position].waiting.micros()
     check_jam(jam, records[position])
+  }
+}
+
+fn Record.outcome(self) -> Text {
+  ending: Text = match @joined {
+    some(other) => "joined jam {other + 1}"
+    none => if @is_over { "released" } else { "unreleased" }
+  }
+
+  match @rescues {
+    0 => ending
+    1 => "{ending} after 1 rescue"
+    else => "{ending} after {@rescues} rescues"
+  }
+}
+
+fn names(robots: [Robot]) -> List<Text> { robots.map(robot => "{Int(robot)}") }
+
+// The title of the report's table that a jam with this head is in, and its cell there.
+fn Front.listing(self) -> (Text, Text) {
+  match self {
+    :circle(robots) => {
+      more = if robots.size > 4 { " +{robots.size - 4}" } else { "" }
+      ("Standoffs", names(robots).first_items(4).join(" ") + more)
+    }
+    :behind(robot) => ("Lines behind a stalled robot", "{Int(robot)}")
+    :free(_) => ("Waits for a free square", "a grant")
+  }
+}
+
+test "the report has each jam once, in the model's table and with its figures" (
+  seed: u32,
+  is_faulty: Bool,
+) {
+  events = random_log(seed, is_faulty)
+  words = wording_for(events)
+  evidence = events.Evidence { events, names: events.Names { by_robot: [] } }
+  text = report.summary(evidence, replay_all(events, (_, _, _) => {}), events.size, words)
+  var printed = List<Text>()
+  for table in text.split_text("\n\n").list()[1..] {
+    for row in table.lines()[2..] {
+      printed.push("{table.cut(':').0}: {row.words().list().join(" ")}")
+    }
+  }
+
+  var expected = List<Text>()
+  for position, jam in records_of(events) {
+    (title, head) = jam.cause().front.listing()
+    period = "{words.time(jam.start())} {span(jam.end() - jam.start())}"
+    size = "{jam.peak().1} {amount(jam.waiting.micros())}"
+    expected.push("{title}: {position + 1} {period} {size} {jam.cause().at} {head} {jam.outcome()}")
+  }
+
+  expect printed.sorted() == expected.sorted()
+}
+
+test "each history is headed with the model's jam" (seed: u32, is_faulty: Bool) {
+  events = random_log(seed, is_faulty)
+  words = wording_for(events)
+  findings = replay_all(events, (_, _, _) => {})
+  var printed = List<Text>()
+  history.tell(events, findings, history.choose(findings, [], 0s), words, piece => {
+    if not piece.is_blank() { printed.push(piece.cut_text("\n\n").0) }
+  })
+
+  var expected = List<Text>()
+  for position, jam in records_of(events) {
+    cause: Text = match jam.cause().front {
+      :circle(robots) => "a standoff of {series(names(robots))}"
+      :behind(robot) => "a line behind {Int(robot)}"
+      :free(_) => "a wait for a free square"
+    }
+
+    lasted = span(jam.end() - jam.start())
+    period = "{words.time(jam.start())} to {words.time(jam.end())} ({lasted})"
+    size = "up to {jam.peak().1.with_noun("robot")}, {amount(jam.waiting.micros())} of waiting"
+    title = "Jam {position + 1}: {cause} at {jam.cause().at}"
+    expected.push("{title}\n{period}, {size}, {jam.outcome()}")
+  }
+
+  expect printed == expected
+}
+
+// How a map of this crowd begins, in this world.
+fn Crowd.caption(self, world: World) -> Text {
+  match @front {
+    :circle(robots) => {
+      wanted = robots.filter_map(robot => world.wanted(robot))
+      is_in_doubt = wanted.any(place => world.holds.count(hold => hold.1 == place) > 1)
+      circle = names(robots + [robots[0]]).join(" -> ")
+      "Standoff: {circle}{if is_in_doubt { " (in doubt" } else { "\n" }}"
+    }
+    :behind(robot) => "Line behind {Int(robot)},"
+    :free(place) => "Waiting for {place},"
+  }
+}
+
+test "the maps of any time have the model's jams, heads and waits" (seed: u32, is_faulty: Bool) {
+  events = random_log(seed, is_faulty)
+  words = wording_for(events)
+  records = records_of(events)
+  for second in 0..120 by 8 {
+    now = events[0].time + Duration.from_seconds(second)
+    world = world_at(events, now)
+    var maps = snapshot.draw_all(events, now, words).split_text("Jam ").list()
+    for position, jam in records {
+      if jam.is_over and jam.end() <= now { continue }
+      (_, crowd) = jam.crowds.last_where(((time, _)) => time <= now) else continue
+      map = maps.remove(1)
+      expect map.starts_with("{position + 1} at {words.time(now)}\n{crowd.caption(world)}")
+      expect map.count(" waits for (") == crowd.robots.size
+      for (robot, place) in world.wants {
+        expect map.contains("{Int(robot)} waits for {place}") == crowd.robots.has(robot)
+      }
+    }
+
+    expect maps.size == 1
   }
 }
