@@ -1,5 +1,8 @@
 // The floor at one moment: who holds each square, and which square each robot is waiting for.
 import ./events { Action, Event, Robot, Square }
+import ./meaning {
+  ends_in_double_hold, held_in, holds_after, waiting_count, wanted_after, wanted_in,
+}
 
 // `line` is the request that began the wait. It stays the same if the robot is rerouted.
 pub data Wait { square: Square, line: Int }
@@ -48,29 +51,6 @@ pub fn Floor.holder(self, square: Square) -> Robot? {
 // The robot that this one is waiting for.
 pub fn Floor.blocker(self, robot: Robot) -> Robot? { @holder(try @wanted(robot)) }
 
-// Whether the robot holds the square after the event, in README.md's words.
-spec fn holds_after(floor: Floor, event: Event, robot: Robot, square: Square) -> Bool {
-  held = floor.is_held_by(square, robot)
-  if robot != event.robot { return held }
-  match event.action {
-    :request(_) => held
-    :grant(granted) => held or square == granted
-    :release(released) => held and square != released
-    :rescue(set_down) => set_down == square
-  }
-}
-
-// The square that the robot is waiting for after the event, in README.md's words.
-spec fn wanted_after(floor: Floor, event: Event, robot: Robot) -> Square? {
-  wanted = floor.wanted(robot)
-  if robot != event.robot { return wanted }
-  match event.action {
-    :request(square) => if floor.is_held_by(square, robot) { none } else { square }
-    :grant(square) | :release(square) => if wanted == square { none } else { wanted }
-    :rescue(_) => none
-  }
-}
-
 spec fn lists_double_hold(faults: [Fault], event: Event, square: Square) -> Bool {
   faults.last() is some(fault)
     and fault.event == event
@@ -79,10 +59,16 @@ spec fn lists_double_hold(faults: [Fault], event: Event, square: Square) -> Bool
 }
 
 pub fn Floor.apply(edit self, event: Event) {
-  claim every robot: Robot { @wanted(robot) == wanted_after(old self, event, robot) }
+  spec holds_it =
+    event.action.square() is some(square) and (old self).is_held_by(square, event.robot)
+  claim every robot: Robot {
+    @wanted(robot) == wanted_after((old self).wanted(robot), holds_it, event, robot)
+  }
+
   claim every robot: Robot {
     every square: Square {
-      @is_held_by(square, robot) == holds_after(old self, event, robot, square)
+      @is_held_by(square, robot)
+        == holds_after((old self).is_held_by(square, robot), event, robot, square)
     }
   }
 
@@ -100,6 +86,38 @@ pub fn Floor.apply(edit self, event: Event) {
 
   claim @faults.size >= (old @faults).size and @faults[..(old @faults).size] == old @faults
 
+  // No fault is made up.
+  claim every fault in @faults[(old @faults).size..] {
+    fault.event == event and event.action.square() == fault.square and match fault.flaw {
+      :held_twice(other) => other.robot != event.robot
+        and @is_held_by(fault.square, other.robot)
+        and @is_held_by(fault.square, event.robot)
+      :not_held => event.action is :release(_)
+        and not holds_it
+        and (old self).wanted(event.robot) != fault.square
+    }
+  }
+
+  // Waiters wait for the robot that got a square last, and only the event's own wait changes.
+  claim every square: Square {
+    if @is_held_by(square, event.robot) and not (old self).is_held_by(square, event.robot) {
+      @holder(square) == event.robot
+    }
+  }
+
+  claim every square: Square {
+    if event.action.square() != square and (old self).holder(square) != event.robot {
+      @holder(square) == (old self).holder(square)
+    }
+  }
+
+  claim every robot: Robot {
+    robot == event.robot or @waits.get(robot) == (old @waits).get(robot)
+  }
+
+  claim @waits.size - (if @waits.has(event.robot) { 1 } else { 0 })
+    == (old @waits).size - (if (old @waits).has(event.robot) { 1 } else { 0 })
+
   match event.action {
     :request(square) => @request(event, square)
     :grant(square) => @grant(event, square)
@@ -110,6 +128,31 @@ pub fn Floor.apply(edit self, event: Event) {
       if set_down is some(square) { @grant(event, square) }
     }
   }
+}
+
+pub spec fn has_double_hold(faults: [Fault], event: Event, square: Square) -> Bool {
+  any fault in faults {
+    fault.event == event and fault.square == square and fault.flaw is :held_twice(_)
+  }
+}
+
+// Whether there's a fault for each event of the log that makes two robots share a square.
+pub spec fn has_every_double_hold(faults: [Fault], log: [Event]) -> Bool {
+  every at in 0..log.size {
+    every square: Square {
+      if ends_in_double_hold(log[..at + 1], square) { has_double_hold(faults, log[at], square) }
+    }
+  }
+}
+
+// Whether the floor is as the log says that it is.
+pub spec fn Floor.follows(self, log: [Event]) -> Bool {
+  (every robot: Robot { @wanted(robot) == wanted_in(log, robot) })
+    and (every robot: Robot {
+      every square: Square { @is_held_by(square, robot) == held_in(log, robot, square) }
+    })
+    and @waits.size == waiting_count(log)
+    and has_every_double_hold(@faults, log)
 }
 
 fn Floor.request(edit self, event: Event, square: Square) {
@@ -153,6 +196,10 @@ fn Floor.vacate(edit self, square: Square, robot: Robot) {
     }
   }
 
+  claim every place: Square {
+    (old self).holder(place) == robot or @holder(place) == (old self).holder(place)
+  }
+
   edit holds = @holds.get(square) else return
   holds.retain(hold => hold.robot != robot)
   if holds.is_empty() { @holds.swap_remove(square) }
@@ -166,8 +213,16 @@ fn Floor.vacate_all(edit self, robot: Robot) {
     }
   }
 
+  claim every place: Square {
+    (old self).holder(place) == robot or @holder(place) == (old self).holder(place)
+  }
+
   squares = @holds.keys()
   for at, square in squares {
+    invariant every place: Square {
+      (old self).holder(place) == robot or @holder(place) == (old self).holder(place)
+    }
+
     invariant every other: Robot {
       every place: Square {
         @is_held_by(place, other)

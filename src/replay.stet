@@ -2,7 +2,7 @@
 // moment's events are in, so a state that the floor passes through between them counts for nothing.
 import ./changes { Change, compare }
 import ./events { Event, Robot }
-import ./floor { Fault, Floor }
+import ./floor { Fault, Floor, has_every_double_hold }
 import ./groups { Group, Link, find_groups }
 import ./jams { Jam }
 import ./ledger { JamId, Ledger }
@@ -15,6 +15,7 @@ pub type Replay {
   handovers: Set<Int> = Set(),
   ledger: Ledger,
   now: Moment,
+  pub readonly log: ProofOnly<List<Event>> = proof_only([]),  // the events so far
 }
 
 // What a whole log comes to. The ledger has no open tabs. `handovers` has the lines of the double
@@ -22,15 +23,26 @@ pub type Replay {
 pub data Findings { jams: List<Jam>, ledger: Ledger, faults: List<Fault>, handovers: Set<Int> }
 
 // Splits events that are in order of time into the runs that share a time.
-pub fn moments(events: [Event]) -> List<[Event]> { events.chunks_by(event => event.time) }
+pub fn moments(events: [Event]) -> List<[Event]> {
+  claim result.flat_map(run => run) == events
+
+  events.chunks_by(event => event.time)
+}
+
+// What holds between one moment and the next.
+pub spec fn Replay.is_sound(self) -> Bool { @floor.follows(@log) }
 
 pub fn Replay.new(start: Moment) -> Replay {
+  claim result.is_sound() and result.log.is_empty()
+
   Replay { floor: Floor.new(), ledger: Ledger.new(start), now: start }
 }
 
 // Applies all the events of one moment, and returns what became of the jams that they touched.
 pub fn Replay.step(edit self, events: [Event]) -> List<Change> {
   require not events.is_empty()
+  proved require @is_sound()
+  claim @is_sound() and @log == old @log + events
 
   @now = events[0].time
   @ledger.advance(@now)
@@ -47,9 +59,15 @@ pub fn Replay.step(edit self, events: [Event]) -> List<Change> {
 }
 
 fn Replay.apply(edit self, events: [Event]) {
+  proved require @floor.follows(@log)
+  claim @log == old @log + events and @floor.follows(@log)
+
   earlier_faults = @floor.faults.size
-  for event in events {
+  for at, event in events {
+    invariant @log == old @log + events[..at] and @floor.follows(@log)
+
     @floor.apply(event)
+    @log = proof_only(@log + [event])
     if event.action is :rescue(_) and @jam_of.get(:robot(event.robot)) is some(jam) {
       @jams[Int(jam)].count_rescue()
     }
@@ -118,6 +136,8 @@ fn Replay.record(edit self, change: Change) {
 
 // Jams that are still there are measured up to the last moment.
 pub fn Replay.finish(take self) -> Findings {
+  claim result.faults == (old self).floor.faults
+
   for jam, group in @current {
     @jams[Int(jam)].end_spell(group, @now)
     for member in group.members { @ledger.close(member.robot) }
@@ -140,8 +160,14 @@ pub fn replay_all<E>(events: [Event], watch: fn(Floor, [Event], [Change]) fails 
     result.ledger.by_square.values().sum() == result.ledger.total
   }
 
+  // Each time that the log puts two robots on one square, that's among the faults.
+  claim if succeeds { has_every_double_hold(result.faults, events) }
+
   var replay = Replay.new(events.first()?.time else Moment.epoch())
-  for moment in moments(events) {
+  runs = moments(events)
+  for at, moment in runs {
+    invariant replay.is_sound() and replay.log == runs[..at].flat_map(run => run)
+
     changes = replay.step(moment)
     watch(replay.floor, moment, changes)
   }

@@ -23,6 +23,8 @@ pub fn parse_time(text: Str, events: [Event], words: Wording) -> Moment {
 pub fn draw_all(events: [Event], moment: Moment, words: Wording) -> Text {
   var replay = Replay.new(events[0].time)
   for run in moments(events[..events.partition_point(event => event.time <= moment)]) {
+    invariant replay.is_sound()
+
     _ = replay.step(run)
   }
 
