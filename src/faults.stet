@@ -15,19 +15,33 @@ fn describe(fault: Fault, is_handover: Bool, words: Wording) -> Text {
   }
 }
 
+pub fn fault_line(fault: Fault, handovers: Set<Int>, words: Wording) -> Text {
+  event = fault.event
+  what = describe(fault, handovers.has(event.line), words)
+  "  line {event.line}, {words.time(event.time)}, square {fault.square}: {what}\n"
+}
+
 fn section(title: Str, faults: [Fault], handovers: Set<Int>, words: Wording) -> Text {
+  claim every fault in faults { result.contains(fault_line(fault, handovers, words)) }
+
   if faults.is_empty() { return "" }
   var text = "\nFault in the evidence: {title} ({faults.size.with_noun("time")})\n"
-  for fault in faults {
-    event = fault.event
-    what = describe(fault, handovers.has(event.line), words)
-    text.add("  line {event.line}, {words.time(event.time)}, square {fault.square}: {what}\n")
+  for at, fault in faults {
+    invariant every done in faults[..at] { text.contains(fault_line(done, handovers, words)) }
+
+    text.add(fault_line(fault, handovers, words))
   }
 
   text
 }
 
 pub fn list_faults(findings: Findings, words: Wording) -> Text {
+  claim every fault in findings.faults {
+    result.contains(fault_line(fault, findings.handovers, words))
+  }
+
+  claim result.is_empty() == findings.faults.is_empty()
+
   double_holds = findings.faults.filter(fault => fault.flaw is :held_twice(_))
   strays = findings.faults.filter(fault => fault.flaw is :not_held)
   section("two robots held one square", double_holds, findings.handovers, words)

@@ -4,6 +4,7 @@ import io
 import system
 import ./events { Evidence }
 import ./faults { list_faults }
+import ./floor { has_every_double_hold }
 import ./floor_map
 import ./history
 import ./intersections { Traffic }
@@ -70,6 +71,8 @@ fn print_report(
   words: Wording,
   write: fn([u8]) fails io.Error,
 ) -> Findings {
+  claim if succeeds { has_every_double_hold(result.faults, evidence.events) }
+
   var traffic = Traffic.new()
   findings = replay_all(evidence.events, (_, events, changes) => traffic.observe(events, changes))
   write(report.summary(evidence, findings, options.top, words))
@@ -84,6 +87,8 @@ fn print_history(
   words: Wording,
   write: fn([u8]) fails io.Error,
 ) -> Findings {
+  claim if succeeds { has_every_double_hold(result.faults, evidence.events) }
+
   findings = replay_all(evidence.events, (_, _, _) => {})
   chosen = history.choose(findings, numbers, options.min_waiting) catch e {
     message = "there's no jam {e.number}: the log has {findings.jams.size.with_noun("jam")}"
@@ -101,6 +106,8 @@ fn print_maps(
   words: Wording,
   write: fn([u8]) fails io.Error,
 ) -> Findings {
+  claim if succeeds { has_every_double_hold(result.faults, evidence.events) }
+
   moment = snapshot.parse_time(time, evidence.events, words) catch problem {
     fail BadInput { message: problem.message }
   }
@@ -117,6 +124,10 @@ fn Command.log(self) -> read cli.FileOrDash {
 
 // Every command's output ends with all the faults, so that none can hide a double hold.
 fn run(command: Command, write: fn([u8]) fails io.Error) -> Exit {
+  claim before list_faults(findings, _) {
+    last read_evidence returned evidence and has_every_double_hold(findings.faults, evidence.events)
+  }
+
   evidence = read_evidence(command.log())
   words = Wording(evidence)
   findings = match command {
@@ -134,6 +145,15 @@ fn report_failure(exit: Exit, message: Str) -> u8 {
 }
 
 fn main() -> u8 {
+  // Unless it reports an error or shows its usage, the output ends with the list of faults, and the
+  // exit code says whether there are any.
+  claim result > 1
+    or cli.report called
+    or (last list_faults returned listing
+      and io.printed() is some(output)
+      and output.ends_with(listing)
+      and result == if listing.is_empty() { 0 } else { 1 })
+
   options = cli.read<Options>("gridlock") catch e { return cli.report(e) }
   var exit = Exit.clean
   io.with_stdout(write => exit = run(options.command, write)) catch e {
