@@ -33,6 +33,11 @@ fn Spell.explains_more_than(self, other: Spell) -> Bool {
   claim if @head is :standoff(_) and other.head is not :standoff(_) { result }
   claim if @head is not :standoff(_) and other.head is :standoff(_) { not result }
 
+  // Between two of a kind, a tie leaves the jam with the earlier one, which is `other`.
+  claim if (@head is :standoff(_)) == (other.head is :standoff(_)) {
+    result == (@lasted > other.lasted)
+  }
+
   (@head is :standoff(_), @lasted) > (other.head is :standoff(_), other.lasted)
 }
 
