@@ -173,10 +173,25 @@ fn Head.links(self) -> List<Link> {
   }
 }
 
+pub spec fn is_wanted_by(members: [Member], link: Link) -> Bool {
+  link is :square(square) and any member in members { member.wait.square == square }
+}
+
+pub spec fn Group.has(self, link: Link) -> Bool {
+  is_among(@head, @members, link) or is_wanted_by(@members, link)
+}
+
 // The group's head, its members and the squares that they want. Some come more than once.
 pub fn Group.links(self) -> List<Link> {
+  claim every link: Link { result.has(link) == @has(link) }
+
   var links = @head.links()
-  for member in @members {
+  for at, member in @members {
+    invariant every link: Link {
+      links.has(link)
+        == (is_among(@head, @members[..at], link) or is_wanted_by(@members[..at], link))
+    }
+
     links.extend([:robot(member.robot), :square(member.wait.square)])
   }
 

@@ -1,11 +1,17 @@
 // Replays a log one moment at a time, and follows its jams. Jams are only looked for once all of a
 // moment's events are in, so a state that the floor passes through between them counts for nothing.
-import ./changes { Change, compare }
-import ./events { Event, Robot }
+part proofs/replay
+
+import ./changes { Change, are_numbered, compare, hands_on }
+import ./events { Event, Robot, Square }
 import ./floor { Fault, Floor, has_every_double_hold }
-import ./groups { Group, Link, find_groups }
+import ./groups {
+  Group, Link, ahead_of, are_adjacent, are_apart, circle_stays_in_head, find_groups, has_robot,
+  is_among, is_complete, is_grouped, is_in_line, is_jam, is_lined_up, is_true_of, is_whole,
+  jam_is_closed,
+}
 import ./jams { Jam }
-import ./ledger { JamId, Ledger }
+import ./ledger { JamId, Ledger, Tab }
 
 pub type Replay {
   pub readonly floor: Floor,
@@ -30,7 +36,48 @@ pub fn moments(events: [Event]) -> List<[Event]> {
 }
 
 // What holds between one moment and the next.
-pub spec fn Replay.is_sound(self) -> Bool { @floor.follows(@log) }
+pub spec fn Replay.is_sound(self) -> Bool {
+  @floor.follows(@log)
+    and are_jams(@floor, @current)
+    and (every robot: Robot { @ledger.tabs.has(robot) == @floor.waits.has(robot) })
+    and are_tabs_of(@ledger.tabs, @current)
+    and is_index_of(@jam_of, @current)
+    and every jam: JamId {
+      if @current.has(jam) { Int(jam) < @jams.size }
+    }
+}
+
+// Whether each group is a true head on this floor, and exactly the robots whose waits lead to it.
+pub spec fn are_jams(floor: Floor, current: Map<JamId, Group>) -> Bool {
+  every jam: JamId {
+    if current.get(jam) is some(group) { is_jam(floor, group) }
+  }
+}
+
+// Whether each member's tab names its jam and its bottleneck, and nobody else has a tab. A robot
+// has only one tab, so it's in only one jam.
+spec fn are_tabs_of(tabs: Map<Robot, Tab>, current: Map<JamId, Group>) -> Bool {
+  (every jam: JamId {
+    if current.get(jam) is some(group) {
+      every member in group.members {
+        tabs.get(member.robot) is some(tab) and tab.jam == jam and tab.square == member.bottleneck
+      }
+    }
+  })
+    and every robot: Robot {
+      if tabs.get(robot) is some(tab) {
+        current.get(tab.jam) is some(group) and has_robot(group.members, robot)
+      }
+    }
+}
+
+spec fn is_index_of(jam_of: Map<Link, JamId>, current: Map<JamId, Group>) -> Bool {
+  every link: Link {
+    every jam: JamId {
+      (jam_of.get(link) == jam) == (current.get(jam) is some(group) and group.has(link))
+    }
+  }
+}
 
 pub fn Replay.new(start: Moment) -> Replay {
   claim result.is_sound() and result.log.is_empty()
@@ -44,14 +91,25 @@ pub fn Replay.step(edit self, events: [Event]) -> List<Change> {
   proved require @is_sound()
   claim @is_sound() and @log == old @log + events
 
+  claim every change in result {
+    if change.after is some(group) { is_jam(@floor, group) }
+  }
+
   @now = events[0].time
   @ledger.advance(@now)
   @apply(events)
 
   var touched = Map<JamId, Group>()
   robots = @take_touched(events, edit touched)
-  changes = compare(touched, find_groups(@floor, robots), @jams.size)
-  for change in changes { @record(change) }
+  proof the_rest_still_stand(old self, self, events, robots)
+  proof the_rest_are_complete(@floor, @current, @ledger.tabs, robots)
+
+  groups = find_groups(@floor, robots)
+  spec found = groups
+  proof jams_differ(@floor, found)
+  changes = compare(touched, groups, @jams.size)
+  proof are_ready(@floor, @ledger.tabs, found, changes)
+  @record_all(changes)
 
   // The ledger refuses a second tab for a robot, and this catches a robot that has none.
   if @ledger.tabs.size != @floor.waits.size { panic("every waiting robot is in a jam") }
@@ -61,10 +119,13 @@ pub fn Replay.step(edit self, events: [Event]) -> List<Change> {
 fn Replay.apply(edit self, events: [Event]) {
   proved require @floor.follows(@log)
   claim @log == old @log + events and @floor.follows(@log)
+  claim changes_only(old @floor, @floor, events)
+  claim @jams.size == old @jams.size
 
   earlier_faults = @floor.faults.size
   for at, event in events {
     invariant @log == old @log + events[..at] and @floor.follows(@log)
+    invariant changes_only(old @floor, @floor, events[..at]) and @jams.size == old @jams.size
 
     @floor.apply(event)
     @log = proof_only(@log + [event])
@@ -83,17 +144,64 @@ fn Replay.apply(edit self, events: [Event]) {
 // Moves the jams that these events could have changed into `touched`, and returns the robots that
 // have to be grouped again. Leaving the other jams alone is what makes a long log quick.
 fn Replay.take_touched(edit self, events: [Event], edit touched: Map<JamId, Group>) -> List<Robot> {
+  proved require touched.is_empty() and @is_tidy()
+  claim @is_tidy() and is_split(old @current, @current, touched)
+  claim is_regrouping(old @current, @current, @floor, events)
+  claim result.all_distinct(robot => robot)
+  claim every robot: Robot {
+    result.has(robot)
+      == (@floor.waits.has(robot)
+        and (names_robot(events, robot)
+          or ((old @ledger).tabs.has(robot) and not @ledger.tabs.has(robot))))
+  }
+
   var robots = events.map(event => event.robot)
-  for event in events {
+  for at, event in events {
+    invariant @is_tidy() and is_split(old @current, @current, touched)
+    invariant every robot: Robot {
+      robots.has(robot)
+        == (names_robot(events, robot)
+          or ((old @ledger).tabs.has(robot) and not @ledger.tabs.has(robot)))
+    }
+
+    invariant every jam: JamId {
+      if @current.get(jam) is some(group) { not is_touched(group, events[..at]) }
+    }
+
     @take_jam(:robot(event.robot), edit touched, edit robots)
     if event.action.square() is some(square) {
       @take_jam(:square(square), edit touched, edit robots)
     }
   }
 
+  prove every robot: Robot {
+    if is_stirred(old @current, events, robot) { robots.has(robot) }
+  }
+
   // Those robots may now be behind other jams. No wait in such a jam has changed, so the search can
   // stop there.
-  for blocker in robots.filter_map(robot => @floor.blocker(robot)) {
+  blockers = robots.filter_map(robot => @floor.blocker(robot))
+  prove every robot: Robot {
+    if is_stirred(old @current, events, robot) and @floor.blocker(robot) is some(blocker) {
+      blockers.has(blocker)
+    }
+  }
+
+  for at, blocker in blockers {
+    invariant @is_tidy() and is_split(old @current, @current, touched)
+    invariant every robot: Robot {
+      robots.has(robot)
+        == (names_robot(events, robot)
+          or ((old @ledger).tabs.has(robot) and not @ledger.tabs.has(robot)))
+    }
+
+    invariant every jam: JamId {
+      if @current.get(jam) is some(group) {
+        not is_touched(group, events)
+          and every done in blockers[..at] { not group.has(:robot(done)) }
+      }
+    }
+
     @take_jam(:robot(blocker), edit touched, edit robots)
   }
 
@@ -110,10 +218,45 @@ fn Replay.take_jam(
   edit touched: Map<JamId, Group>,
   edit robots: List<Robot>,
 ) {
+  proved require @is_tidy()
+  claim @is_tidy()
+  claim every jam: JamId {
+    if (old @current).get(jam) is some(group) and group.has(link) {
+      not @current.has(jam) and touched.get(jam) == group
+    } else {
+      @current.get(jam) == (old @current).get(jam) and touched.get(jam) == (old touched).get(jam)
+    }
+  }
+
+  claim every robot: Robot {
+    (not @ledger.tabs.has(robot) or (old @ledger).tabs.has(robot))
+      and robots.has(robot)
+        == ((old robots).has(robot)
+          or ((old @ledger).tabs.has(robot) and not @ledger.tabs.has(robot)))
+  }
+
   jam = @jam_of.get(link) else return
   group = @current.swap_remove(jam) else panic("only current jams have links")
-  for each_link in group.links() { @jam_of.swap_remove(each_link) }
-  for member in group.members {
+  links = group.links()
+  for at, each_link in links {
+    invariant every other: Link {
+      @jam_of.get(other) == if links[..at].has(other) { none } else { (old @jam_of).get(other) }
+    }
+
+    @jam_of.swap_remove(each_link)
+  }
+
+  for at, member in group.members {
+    invariant every robot: Robot {
+      @ledger.tabs.get(robot)
+          == (if has_robot(group.members[..at], robot) {
+            none
+          } else {
+            (old @ledger).tabs.get(robot)
+          })
+        and robots.has(robot) == ((old robots).has(robot) or has_robot(group.members[..at], robot))
+    }
+
     @ledger.close(member.robot)
     robots.push(member.robot)
   }
@@ -121,7 +264,55 @@ fn Replay.take_jam(
   touched[jam] = group
 }
 
+fn Replay.record_all(edit self, changes: [Change]) {
+  proved require @is_tidy() and are_jams(@floor, @current) and are_numbered(changes, @jams.size)
+  proved require every jam: JamId {
+    if @current.has(jam) { Int(jam) < @jams.size }
+  }
+
+  proved require every change in changes { not @current.has(change.jam) }
+  proved require can_be_added(@floor, @ledger.tabs, changes)
+  claim @is_tidy() and are_jams(@floor, @current)
+  claim every jam: JamId {
+    if @current.has(jam) { Int(jam) < @jams.size }
+  }
+
+  claim every robot: Robot {
+    @ledger.tabs.has(robot) == ((old @ledger).tabs.has(robot) or is_in_any(changes, robot))
+  }
+
+  for at, change in changes {
+    invariant @is_tidy() and are_jams(@floor, @current)
+    invariant @jams.size
+      == if at == 0 { old @jams.size } else { max(old @jams.size, Int(changes[at - 1].jam) + 1) }
+    invariant every jam: JamId {
+      if @current.has(jam) { Int(jam) < @jams.size }
+    }
+
+    invariant every i in at..changes.size { not @current.has(changes[i].jam) }
+    invariant every robot: Robot {
+      @ledger.tabs.has(robot) == ((old @ledger).tabs.has(robot) or is_in_any(changes[..at], robot))
+    }
+
+    @record(change)
+  }
+}
+
 fn Replay.record(edit self, change: Change) {
+  proved require @is_tidy() and are_jams(@floor, @current) and not @current.has(change.jam)
+  proved require if change.after is some(group) { is_new_jam(@floor, @ledger.tabs, group) }
+  claim @is_tidy() and @current.get(change.jam) == change.after
+  claim every jam: JamId {
+    jam == change.jam or @current.get(jam) == (old @current).get(jam)
+  }
+
+  claim @jams.size == old @jams.size + if change.before is none { 1 } else { 0 }
+  claim every robot: Robot {
+    @ledger.tabs.has(robot)
+      == ((old @ledger).tabs.has(robot)
+        or (change.after is some(group) and has_robot(group.members, robot)))
+  }
+
   if change.before is none {
     @jams.push(Jam.new(change, @now))
   } else {
@@ -129,8 +320,32 @@ fn Replay.record(edit self, change: Change) {
   }
 
   group = change.after else return
-  for link in group.links() { @jam_of[link] = change.jam }
-  for member in group.members { @ledger.open(member.robot, change.jam, member.bottleneck) }
+  proof has_no_indexed_link(@floor, @current, @ledger.tabs, @jam_of, group)
+  links = group.links()
+  for at, link in links {
+    invariant every other: Link {
+      @jam_of.get(other)
+        == if links[..at].has(other) { some(change.jam) } else { (old @jam_of).get(other) }
+    }
+
+    @jam_of[link] = change.jam
+  }
+
+  for at, member in group.members {
+    invariant every robot: Robot {
+      has_robot(group.members[..at], robot)
+        or @ledger.tabs.get(robot) == (old @ledger).tabs.get(robot)
+    }
+
+    invariant every done in group.members[..at] {
+      @ledger.tabs.get(done.robot) is some(tab)
+        and tab.jam == change.jam
+        and tab.square == done.bottleneck
+    }
+
+    @ledger.open(member.robot, change.jam, member.bottleneck)
+  }
+
   @current[change.jam] = group
 }
 

@@ -113,7 +113,7 @@ pub proof fn jam_is_closed(floor: Floor, group: Group, robot: Robot) {
   circle_stays_in_head(floor, group.head, robot)
 }
 
-proof fn circle_stays_in_head(floor: Floor, head: Head, robot: Robot) {
+pub proof fn circle_stays_in_head(floor: Floor, head: Head, robot: Robot) {
   require is_true_of(floor, head)
   claim if head.has(:robot(robot)) and ahead_of(floor, robot) is some(ahead) { head.has(ahead) }
   claim if head is :standoff(_) and head.has(:robot(robot)) { floor.waits.has(robot) }
