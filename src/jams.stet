@@ -21,7 +21,7 @@ pub type Jam {
   pub readonly peak: Int,          // the most robots that waited at once
   pub readonly peak_time: Moment,  // when that was first reached
   pub readonly cause: Spell,
-  head_since: Moment,
+  pub readonly head_since: Moment,
 }
 
 fn spell_of(group: Group, start: Moment, end: Moment) -> Spell {
@@ -42,6 +42,10 @@ fn Spell.explains_more_than(self, other: Spell) -> Bool {
 }
 
 pub fn Jam.new(change: Change, time: Moment) -> Jam {
+  claim result.cause.head == change.after?.head
+    and result.cause.start == time
+    and result.head_since == time
+
   group = change.after else panic("a new jam has robots")
   Jam {
     id: change.jam,
@@ -57,6 +61,14 @@ pub fn Jam.new(change: Change, time: Moment) -> Jam {
 
 // Brings the jam up to `time`, at which it stops having this group's head or the log ends.
 pub fn Jam.end_spell(edit self, group: Group, time: Moment) {
+  claim @head_since == time
+  claim @cause == old @cause or (@cause.head == group.head and @cause.start == old @head_since)
+
+  // A jam that ever had a circle is put down to one.
+  claim if group.head is :standoff(_) or (old @cause).head is :standoff(_) {
+    @cause.head is :standoff(_)
+  }
+
   spell = spell_of(group, @head_since, time)
   if spell.explains_more_than(@cause) { @cause = spell }
   @head_since = time
@@ -64,6 +76,11 @@ pub fn Jam.end_spell(edit self, group: Group, time: Moment) {
 }
 
 pub fn Jam.record(edit self, change: Change, time: Moment) {
+  claim @head_since
+    == if change.after?.head == change.before?.head { old @head_since } else { time }
+  claim @cause == old @cause
+    or (@cause.head == change.before?.head and @cause.start == old @head_since)
+
   before = change.before else panic("only a new jam has no past")
   if change.after is some(after) {
     if after.head != before.head { @end_spell(before, time) }

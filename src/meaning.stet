@@ -37,6 +37,21 @@ pub spec fn wanted_in(log: [Event], robot: Robot) -> Square? {
   wanted_after(wanted_in(earlier, robot), holds_it, event, robot)
 }
 
+// The log as far as this time, with all of the events at that time.
+pub spec fn up_to(log: [Event], time: Moment) -> [Event] { log.filter(event => event.time <= time) }
+
+// Whether, at the end of the log, the robot is waiting for a square that the other holds.
+pub spec fn waits_for_in(log: [Event], robot: Robot, other: Robot) -> Bool {
+  wanted_in(log, robot) is some(square) and held_in(log, other, square)
+}
+
+// Whether, at the end of the log, each robot waits for the next, and the last for the first.
+pub spec fn is_circle_in(log: [Event], robots: [Robot]) -> Bool {
+  robots.size > 0
+    and waits_for_in(log, robots[robots.size - 1], robots[0])
+    and every i in 1..robots.size { waits_for_in(log, robots[i - 1], robots[i]) }
+}
+
 // Whether the log's last event makes its robot share the square with another.
 pub spec fn ends_in_double_hold(log: [Event], square: Square) -> Bool {
   event = log.last() else return false

@@ -1,17 +1,18 @@
 // Replays a log one moment at a time, and follows its jams. Jams are only looked for once all of a
 // moment's events are in, so a state that the floor passes through between them counts for nothing.
-part proofs/replay
+part proofs/past, proofs/replay
 
 import ./changes { Change, are_numbered, compare, hands_on }
 import ./events { Event, Robot, Square }
 import ./floor { Fault, Floor, has_every_double_hold }
 import ./groups {
-  Group, Link, ahead_of, are_adjacent, are_apart, circle_stays_in_head, find_groups, has_robot,
-  is_among, is_complete, is_grouped, is_in_line, is_jam, is_lined_up, is_true_of, is_whole,
-  jam_is_closed,
+  Group, Head, Link, ahead_of, are_adjacent, are_apart, circle_stays_in_head, find_groups,
+  has_robot, is_among, is_complete, is_grouped, is_in_line, is_jam, is_lined_up, is_true_of,
+  is_whole, jam_is_closed,
 }
 import ./jams { Jam }
 import ./ledger { JamId, Ledger, Tab }
+import ./meaning { held_in, is_circle_in, up_to, waits_for_in, wanted_in }
 
 pub type Replay {
   pub readonly floor: Floor,
@@ -20,7 +21,7 @@ pub type Replay {
   jams: List<Jam> = [],
   handovers: Set<Int> = Set(),
   ledger: Ledger,
-  now: Moment,
+  pub readonly now: Moment,
   pub readonly log: ProofOnly<List<Event>> = proof_only([]),  // the events so far
 }
 
@@ -31,6 +32,11 @@ pub data Findings { jams: List<Jam>, ledger: Ledger, faults: List<Fault>, handov
 // Splits events that are in order of time into the runs that share a time.
 pub fn moments(events: [Event]) -> List<[Event]> {
   claim result.flat_map(run => run) == events
+  claim every run in result {
+    run.size > 0 and every event in run { event.time == run[0].time }
+  }
+
+  claim every i in 1..result.size { result[i - 1][0].time != result[i][0].time }
 
   events.chunks_by(event => event.time)
 }
@@ -42,9 +48,21 @@ pub spec fn Replay.is_sound(self) -> Bool {
     and (every robot: Robot { @ledger.tabs.has(robot) == @floor.waits.has(robot) })
     and are_tabs_of(@ledger.tabs, @current)
     and is_index_of(@jam_of, @current)
+    and @is_up_to_date()
+    and @has_true_past()
     and every jam: JamId {
       if @current.has(jam) { Int(jam) < @jams.size }
     }
+}
+
+// Whether what the head says was so in the log, after all of the events at that time.
+pub spec fn was_true(log: [Event], head: Head, time: Moment) -> Bool {
+  then = up_to(log, time)
+  match head {
+    :standoff(circle) => is_circle_in(then, circle.robots)
+    :stalled(robot) => wanted_in(then, robot) is none
+    :free(square) => every robot: Robot { not held_in(then, robot, square) }
+  }
 }
 
 // Whether each group is a true head on this floor, and exactly the robots whose waits lead to it.
@@ -88,8 +106,9 @@ pub fn Replay.new(start: Moment) -> Replay {
 // Applies all the events of one moment, and returns what became of the jams that they touched.
 pub fn Replay.step(edit self, events: [Event]) -> List<Change> {
   require not events.is_empty()
-  proved require @is_sound()
-  claim @is_sound() and @log == old @log + events
+  proved require @is_sound() and (@log.is_empty() or events[0].time != @now)
+  proved require every event in events { event.time == events[0].time }
+  claim @is_sound() and @log == old @log + events and @now == events[0].time
 
   claim every change in result {
     if change.after is some(group) { is_jam(@floor, group) }
@@ -98,6 +117,7 @@ pub fn Replay.step(edit self, events: [Event]) -> List<Change> {
   @now = events[0].time
   @ledger.advance(@now)
   @apply(events)
+  proof the_past_stays_true(old self, self, events)
 
   var touched = Map<JamId, Group>()
   robots = @take_touched(events, edit touched)
@@ -109,6 +129,10 @@ pub fn Replay.step(edit self, events: [Event]) -> List<Change> {
   proof jams_differ(@floor, found)
   changes = compare(touched, groups, @jams.size)
   proof are_ready(@floor, @ledger.tabs, found, changes)
+  prove every group in found { has_stood(@log, @now, group.head, @now) } by {
+    head_is_true_now(self, group.head)
+  }
+
   @record_all(changes)
 
   // The ledger refuses a second tab for a robot, and this catches a robot that has none.
@@ -120,12 +144,12 @@ fn Replay.apply(edit self, events: [Event]) {
   proved require @floor.follows(@log)
   claim @log == old @log + events and @floor.follows(@log)
   claim changes_only(old @floor, @floor, events)
-  claim @jams.size == old @jams.size
+  claim has_same_heads(old @jams, @jams)
 
   earlier_faults = @floor.faults.size
   for at, event in events {
     invariant @log == old @log + events[..at] and @floor.follows(@log)
-    invariant changes_only(old @floor, @floor, events[..at]) and @jams.size == old @jams.size
+    invariant changes_only(old @floor, @floor, events[..at]) and has_same_heads(old @jams, @jams)
 
     @floor.apply(event)
     @log = proof_only(@log + [event])
@@ -272,6 +296,8 @@ fn Replay.record_all(edit self, changes: [Change]) {
 
   proved require every change in changes { not @current.has(change.jam) }
   proved require can_be_added(@floor, @ledger.tabs, changes)
+  proved require @has_true_past() and every change in changes { @is_true_change(change) }
+  claim @has_true_past()
   claim @is_tidy() and are_jams(@floor, @current)
   claim every jam: JamId {
     if @current.has(jam) { Int(jam) < @jams.size }
@@ -282,7 +308,8 @@ fn Replay.record_all(edit self, changes: [Change]) {
   }
 
   for at, change in changes {
-    invariant @is_tidy() and are_jams(@floor, @current)
+    invariant @is_tidy() and are_jams(@floor, @current) and @has_true_past()
+    invariant every i in at..changes.size { @is_true_change(changes[i]) }
     invariant @jams.size
       == if at == 0 { old @jams.size } else { max(old @jams.size, Int(changes[at - 1].jam) + 1) }
     invariant every jam: JamId {
@@ -301,6 +328,10 @@ fn Replay.record_all(edit self, changes: [Change]) {
 fn Replay.record(edit self, change: Change) {
   proved require @is_tidy() and are_jams(@floor, @current) and not @current.has(change.jam)
   proved require if change.after is some(group) { is_new_jam(@floor, @ledger.tabs, group) }
+  proved require @has_true_past() and @is_true_change(change)
+  proved require change.before is not none or Int(change.jam) == @jams.size
+  claim @has_true_past()
+  claim every i in 0..old @jams.size { i == Int(change.jam) or @jams[i] == (old @jams)[i] }
   claim @is_tidy() and @current.get(change.jam) == change.after
   claim every jam: JamId {
     jam == change.jam or @current.get(jam) == (old @current).get(jam)
@@ -351,9 +382,18 @@ fn Replay.record(edit self, change: Change) {
 
 // Jams that are still there are measured up to the last moment.
 pub fn Replay.finish(take self) -> Findings {
+  proved require @is_sound()
   claim result.faults == (old self).floor.faults
+  claim every jam in result.jams { was_true((old self).log, jam.cause.head, jam.cause.start) }
 
   for jam, group in @current {
+    invariant @jams.size == (old self).jams.size
+    invariant every each_jam in @jams {
+      has_stood(@log, @now, each_jam.cause.head, each_jam.cause.start)
+    }
+
+    invariant every i in 0..@jams.size { not _rest.has(JamId(i)) or @jams[i] == (old self).jams[i] }
+
     @jams[Int(jam)].end_spell(group, @now)
     for member in group.members { @ledger.close(member.robot) }
   }
@@ -378,10 +418,16 @@ pub fn replay_all<E>(events: [Event], watch: fn(Floor, [Event], [Change]) fails 
   // Each time that the log puts two robots on one square, that's among the faults.
   claim if succeeds { has_every_double_hold(result.faults, events) }
 
+  // All the waits in a standoff's circle existed together, at the time when it's said to begin.
+  claim if succeeds {
+    every jam in result.jams { was_true(events, jam.cause.head, jam.cause.start) }
+  }
+
   var replay = Replay.new(events.first()?.time else Moment.epoch())
   runs = moments(events)
   for at, moment in runs {
     invariant replay.is_sound() and replay.log == runs[..at].flat_map(run => run)
+    invariant at == 0 or replay.now == runs[at - 1][0].time
 
     changes = replay.step(moment)
     watch(replay.floor, moment, changes)

@@ -22,8 +22,10 @@ pub fn parse_time(text: Str, events: [Event], words: Wording) -> Moment {
 // The maps show the floor after all of the events at that time.
 pub fn draw_all(events: [Event], moment: Moment, words: Wording) -> Text {
   var replay = Replay.new(events[0].time)
-  for run in moments(events[..events.partition_point(event => event.time <= moment)]) {
+  runs = moments(events[..events.partition_point(event => event.time <= moment)])
+  for at, run in runs {
     invariant replay.is_sound()
+    invariant if at == 0 { replay.log.is_empty() } else { replay.now == runs[at - 1][0].time }
 
     _ = replay.step(run)
   }
