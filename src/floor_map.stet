@@ -2,7 +2,7 @@
 import unicode
 import ./events { Robot, Square }
 import ./floor { Floor }
-import ./groups { Group }
+import ./groups { Group, is_jam }
 import ./narration { describe_head, describe_wait }
 import ./wording { Wording }
 
@@ -165,6 +165,8 @@ fn key(floor: Floor, labels: Map<Robot, Text>, words: Wording) -> Text {
 
 // The first line says what's at the jam's head.
 pub fn draw(floor: Floor, group: Group, words: Wording) -> Text {
+  proved require is_jam(floor, group)
+
   labels = label_robots(group)
   picture = grid(floor, mark_squares(floor, group, labels), group.members[0].bottleneck)
   "{describe_head(floor, group, words)}\n\n{picture}\n{key(floor, labels, words)}"

@@ -5,7 +5,7 @@ import ./changes { Change }
 import ./events { Event }
 import ./floor { Floor }
 import ./floor_map
-import ./groups { Group }
+import ./groups { Group, is_jam }
 import ./jams { Jam }
 import ./ledger { JamId, Ledger }
 import ./narration { Scene }
@@ -59,6 +59,8 @@ type Story {
 }
 
 fn Story.add_rows(edit self, change: Change, time: Moment, scene: Scene, words: Wording) {
+  proved require if change.after is some(group) { is_jam(scene.floor, group) }
+
   for i, sentence in scene.narrate(change) {
     if i > 0 {
       @rows.push(["", "", "", sentence])
@@ -84,6 +86,8 @@ fn occasions(jam: Jam, time: Moment) -> List<Text> {
 }
 
 fn Story.add_map(edit self, jam: Jam, group: Group, time: Moment, floor: Floor, words: Wording) {
+  proved require is_jam(floor, group)
+
   names = occasions(jam, time)
   if names.is_empty() { return }
   @maps.add("\n{words.time(time)}, {series(names)}\n{floor_map.draw(floor, group, words)}")

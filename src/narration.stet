@@ -2,13 +2,13 @@
 import ./changes { Change, Move }
 import ./events { Event, Robot }
 import ./floor { Floor }
-import ./groups { Group, Link }
+import ./groups { Group, Link, is_jam }
 import ./ledger { JamId }
 import ./wording { Wording, jam_number, series }
 
 // One moment of the replay. The floor is as it stands after all of the moment's events.
 pub type Scene {
-  floor: read Floor,
+  pub readonly floor: read Floor,
   events: Map<Link, List<Event>>,
   new_jams: Set<JamId>,
   ended_jams: Set<JamId>,
@@ -16,6 +16,8 @@ pub type Scene {
 }
 
 pub fn Scene.new(floor: Floor, events: [Event], changes: [Change], words: Wording) -> Scene {
+  claim identical(result.floor, floor)
+
   var by_link = events.group_by(event => Link.robot(event.robot))
   for event in events {
     by_link.get_or_insert(:square(event.action.square() else continue), []).push(event)
@@ -28,6 +30,8 @@ pub fn Scene.new(floor: Floor, events: [Event], changes: [Change], words: Wordin
 
 // There are no sentences if nothing that matters to the jam has happened.
 pub fn Scene.narrate(self, change: Change) -> List<Text> {
+  proved require if change.after is some(group) { is_jam(@floor, group) }
+
   @events_told(change) + @moves_told(change) + @standoffs_told(change)
 }
 
@@ -124,6 +128,8 @@ fn Scene.moves_told(self, change: Change) -> List<Text> {
 }
 
 fn Scene.standoffs_told(self, change: Change) -> List<Text> {
+  proved require if change.after is some(group) { is_jam(@floor, group) }
+
   var sentences = List<Text>()
   after = change.after else return sentences
   if change.before?.head == after.head { return sentences }
@@ -132,7 +138,10 @@ fn Scene.standoffs_told(self, change: Change) -> List<Text> {
   sentences
 }
 
+// Every circle in a history's steps or in a map is put into words here.
 pub fn describe_head(floor: Floor, group: Group, words: Wording) -> Text {
+  proved require is_jam(floor, group)
+
   match group.head {
     :standoff(circle) => {
       names = (circle.robots + [circle.robots[0]]).map(robot => words.robot(robot))
