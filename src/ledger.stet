@@ -34,10 +34,29 @@ pub fn Ledger.new(start: Moment) -> Ledger {
 
 pub fn Ledger.charged_to(self, jam: JamId) -> Waiting { @by_jam.get(jam) else 0 }
 
+// All of the jam's waiting so far, including what has run up on its open tabs.
+pub spec fn Ledger.owed_by(self, jam: JamId) -> Int {
+  opened = @tabs.values().sum(tab => if tab.jam == jam { tab.since_micros } else { 0 })
+  @charged_to(jam) + @tab_count(jam) * @now_micros - opened
+}
+
+pub spec fn Ledger.tab_count(self, jam: JamId) -> Int {
+  @tabs.values().count(tab => tab.jam == jam)
+}
+
+pub spec fn Ledger.owes_the_same(self, other: Ledger) -> Bool {
+  @total == other.total
+    and @now_micros == other.now_micros
+    and every jam: JamId { @owed_by(jam) == other.owed_by(jam) }
+}
+
 pub fn Ledger.advance(edit self, to: Moment) {
   require to.micros() >= @now_micros
   claim @total == old @total + @tabs.size * (to.micros() - old @now_micros)
   claim identical(self, Ledger { ..old self, total: @total, now_micros: to.micros() })
+  claim every jam: JamId {
+    @owed_by(jam) == (old self).owed_by(jam) + @tab_count(jam) * (to.micros() - old @now_micros)
+  }
 
   @total += i128(@tabs.size) * (to.micros() - @now_micros)
   @now_micros = to.micros()
@@ -48,6 +67,7 @@ pub fn Ledger.open(edit self, robot: Robot, jam: JamId, square: Square) {
   claim @tabs.get(robot) == Tab { jam, square, since_micros: @now_micros }
   claim every other: Robot { other == robot or @tabs.get(other) == (old @tabs).get(other) }
   claim identical(self, Ledger { ..old self, tabs: @tabs })
+  claim @owes_the_same(old self)
 
   @tabs[robot] = Tab { jam, square, since_micros: @now_micros }
 }
@@ -63,6 +83,14 @@ pub fn Ledger.close(edit self, robot: Robot) {
     @charged_to(jam) - (old self).charged_to(jam)
       == if jam == closed.jam { @now_micros - closed.since_micros } else { 0 }
   }
+
+  // So does its square.
+  claim every square: Square {
+    (@by_square.get(square) else 0) - ((old @by_square).get(square) else 0)
+      == if square == closed.square { @now_micros - closed.since_micros } else { 0 }
+  }
+
+  claim @owes_the_same(old self)
 
   tab = @tabs.swap_remove(robot) else panic("the tab is open")
   waited = @now_micros - tab.since_micros

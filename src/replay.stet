@@ -1,10 +1,10 @@
 // Replays a log one moment at a time, and follows its jams. Jams are only looked for once all of a
 // moment's events are in, so a state that the floor passes through between them counts for nothing.
-part proofs/past, proofs/replay
+part proofs/past, proofs/replay, proofs/waiting
 
 import ./changes { Change, are_numbered, compare, hands_on }
 import ./events { Event, Robot, Square }
-import ./floor { Fault, Floor, has_every_double_hold }
+import ./floor { Fault, Floor, Wait, has_every_double_hold }
 import ./groups {
   Group, Head, Link, ahead_of, are_adjacent, are_apart, circle_stays_in_head, find_groups,
   has_robot, is_among, is_complete, is_grouped, is_in_line, is_jam, is_lined_up, is_true_of,
@@ -12,7 +12,9 @@ import ./groups {
 }
 import ./jams { Jam }
 import ./ledger { JamId, Ledger, Tab }
-import ./meaning { held_in, is_circle_in, up_to, waits_for_in, wanted_in }
+import ./meaning {
+  held_in, is_circle_in, up_to, waiting_count, waiting_micros, waits_for_in, wanted_in,
+}
 
 pub type Replay {
   pub readonly floor: Floor,
@@ -46,6 +48,8 @@ pub spec fn Replay.is_sound(self) -> Bool {
   @floor.follows(@log)
     and are_jams(@floor, @current)
     and (every robot: Robot { @ledger.tabs.has(robot) == @floor.waits.has(robot) })
+    and @ledger.tabs.size == @floor.waits.size
+    and @ledger.total == waiting_micros(@log)
     and are_tabs_of(@ledger.tabs, @current)
     and is_index_of(@jam_of, @current)
     and @is_up_to_date()
@@ -70,6 +74,10 @@ pub spec fn are_jams(floor: Floor, current: Map<JamId, Group>) -> Bool {
   every jam: JamId {
     if current.get(jam) is some(group) { is_jam(floor, group) }
   }
+}
+
+pub spec fn size_of(current: Map<JamId, Group>, jam: JamId) -> Int {
+  current.get(jam)?.members.size else 0
 }
 
 // Whether each member's tab names its jam and its bottleneck, and nobody else has a tab. A robot
@@ -114,6 +122,17 @@ pub fn Replay.step(edit self, events: [Event]) -> List<Change> {
     if change.after is some(group) { is_jam(@floor, group) }
   }
 
+  // Each jam is charged for the robots that were in it since the last moment, and for no others.
+  claim every jam: JamId {
+    @ledger.owed_by(jam) - (old @ledger).owed_by(jam)
+      == size_of(old @current, jam) * (@now.micros() - (old @now).micros())
+  }
+
+  prove every jam: JamId { @ledger.tab_count(jam) == size_of(@current, jam) } by {
+    one_tab_each(@ledger, @current, jam)
+  }
+
+  proof waiting_grows(@log, events)
   @now = events[0].time
   @ledger.advance(@now)
   @apply(events)
@@ -134,6 +153,11 @@ pub fn Replay.step(edit self, events: [Event]) -> List<Change> {
   }
 
   @record_all(changes)
+
+  // This is proved without the help of the check below.
+  prove @ledger.tabs.size == @floor.waits.size by {
+    same_keys_same_size(@ledger.tabs, @floor.waits)
+  }
 
   // The ledger refuses a second tab for a robot, and this catches a robot that has none.
   if @ledger.tabs.size != @floor.waits.size { panic("every waiting robot is in a jam") }
@@ -170,6 +194,7 @@ fn Replay.apply(edit self, events: [Event]) {
 fn Replay.take_touched(edit self, events: [Event], edit touched: Map<JamId, Group>) -> List<Robot> {
   proved require touched.is_empty() and @is_tidy()
   claim @is_tidy() and is_split(old @current, @current, touched)
+  claim @ledger.owes_the_same(old @ledger)
   claim is_regrouping(old @current, @current, @floor, events)
   claim result.all_distinct(robot => robot)
   claim every robot: Robot {
@@ -182,6 +207,7 @@ fn Replay.take_touched(edit self, events: [Event], edit touched: Map<JamId, Grou
   var robots = events.map(event => event.robot)
   for at, event in events {
     invariant @is_tidy() and is_split(old @current, @current, touched)
+    invariant @ledger.owes_the_same(old @ledger)
     invariant every robot: Robot {
       robots.has(robot)
         == (names_robot(events, robot)
@@ -213,6 +239,7 @@ fn Replay.take_touched(edit self, events: [Event], edit touched: Map<JamId, Grou
 
   for at, blocker in blockers {
     invariant @is_tidy() and is_split(old @current, @current, touched)
+    invariant @ledger.owes_the_same(old @ledger)
     invariant every robot: Robot {
       robots.has(robot)
         == (names_robot(events, robot)
@@ -244,6 +271,7 @@ fn Replay.take_jam(
 ) {
   proved require @is_tidy()
   claim @is_tidy()
+  claim @ledger.owes_the_same(old @ledger)
   claim every jam: JamId {
     if (old @current).get(jam) is some(group) and group.has(link) {
       not @current.has(jam) and touched.get(jam) == group
@@ -271,6 +299,7 @@ fn Replay.take_jam(
   }
 
   for at, member in group.members {
+    invariant @ledger.owes_the_same(old @ledger)
     invariant every robot: Robot {
       @ledger.tabs.get(robot)
           == (if has_robot(group.members[..at], robot) {
@@ -298,6 +327,7 @@ fn Replay.record_all(edit self, changes: [Change]) {
   proved require can_be_added(@floor, @ledger.tabs, changes)
   proved require @has_true_past() and every change in changes { @is_true_change(change) }
   claim @has_true_past()
+  claim @ledger.owes_the_same(old @ledger)
   claim @is_tidy() and are_jams(@floor, @current)
   claim every jam: JamId {
     if @current.has(jam) { Int(jam) < @jams.size }
@@ -308,6 +338,7 @@ fn Replay.record_all(edit self, changes: [Change]) {
   }
 
   for at, change in changes {
+    invariant @ledger.owes_the_same(old @ledger)
     invariant @is_tidy() and are_jams(@floor, @current) and @has_true_past()
     invariant every i in at..changes.size { @is_true_change(changes[i]) }
     invariant @jams.size
@@ -331,6 +362,7 @@ fn Replay.record(edit self, change: Change) {
   proved require @has_true_past() and @is_true_change(change)
   proved require change.before is not none or Int(change.jam) == @jams.size
   claim @has_true_past()
+  claim @ledger.owes_the_same(old @ledger)
   claim every i in 0..old @jams.size { i == Int(change.jam) or @jams[i] == (old @jams)[i] }
   claim @is_tidy() and @current.get(change.jam) == change.after
   claim every jam: JamId {
@@ -363,6 +395,7 @@ fn Replay.record(edit self, change: Change) {
   }
 
   for at, member in group.members {
+    invariant @ledger.owes_the_same(old @ledger)
     invariant every robot: Robot {
       has_robot(group.members[..at], robot)
         or @ledger.tabs.get(robot) == (old @ledger).tabs.get(robot)
@@ -384,9 +417,15 @@ fn Replay.record(edit self, change: Change) {
 pub fn Replay.finish(take self) -> Findings {
   proved require @is_sound()
   claim result.faults == (old self).floor.faults
+  claim result.ledger.total == (old self).ledger.total
+  claim every jam: JamId {
+    result.ledger.charged_to(jam) == (old self).ledger.owed_by(jam)
+  }
+
   claim every jam in result.jams { was_true((old self).log, jam.cause.head, jam.cause.start) }
 
   for jam, group in @current {
+    invariant @ledger.owes_the_same((old self).ledger)
     invariant @jams.size == (old self).jams.size
     invariant every each_jam in @jams {
       has_stood(@log, @now, each_jam.cause.head, each_jam.cause.start)
@@ -395,7 +434,11 @@ pub fn Replay.finish(take self) -> Findings {
     invariant every i in 0..@jams.size { not _rest.has(JamId(i)) or @jams[i] == (old self).jams[i] }
 
     @jams[Int(jam)].end_spell(group, @now)
-    for member in group.members { @ledger.close(member.robot) }
+    for member in group.members {
+      invariant @ledger.owes_the_same((old self).ledger)
+
+      @ledger.close(member.robot)
+    }
   }
 
   if not @ledger.tabs.is_empty() { panic("every tab belongs to a current jam") }
@@ -414,6 +457,8 @@ pub fn replay_all<E>(events: [Event], watch: fn(Floor, [Event], [Change]) fails 
   claim if succeeds {
     result.ledger.by_square.values().sum() == result.ledger.total
   }
+
+  claim if succeeds { result.ledger.total == waiting_micros(events) }
 
   // Each time that the log puts two robots on one square, that's among the faults.
   claim if succeeds { has_every_double_hold(result.faults, events) }
