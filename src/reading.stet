@@ -116,6 +116,15 @@ pub fn Reader.new() -> Reader { Reader { rows: csv.line_reader(',') } }
 pub fn Reader.add_line(edit self, line: [u8]) { @accept(@rows.add_line(line)) }
 
 fn Reader.accept(edit self, outcome: csv.LineResult) {
+  // A row after the header becomes one event, or else stops the run, as does anything that isn't
+  // CSV.
+  claim if outcome is :invalid(_) { fails }
+  claim if succeeds and outcome is :row and old @columns is not none {
+    @events.last() is some(event) and event.line == @rows.line and @events == old @events + [event]
+  } else {
+    @events == old @events
+  }
+
   match outcome {
     :need_input => {}
     :invalid(kind) => fail InvalidLine { line: @rows.error_line(), problem: :not_csv(kind) }
@@ -133,6 +142,14 @@ fn Reader.add_row(edit self) {
 }
 
 pub fn Reader.finish(take self) -> Evidence {
+  claim if succeeds {
+    every event in (old self).events { result.events.has(event) }
+  }
+
+  claim if succeeds {
+    every i in 1..result.events.size { result.events[i - 1].time <= result.events[i].time }
+  }
+
   @accept(@rows.end())
   if @columns is none { fail InvalidLine { line: 1, problem: :no_header } }
 

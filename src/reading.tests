@@ -109,3 +109,10 @@ test "a damaged line is read or refused, and never skipped" (position: u8, new_b
   evidence = read_all(concat([header, row])) catch _ { return }
   expect evidence.events.size == 1
 }
+
+test "every event of a long log is kept, and those that tie stay in the order of their lines" {
+  var log = copy header
+  for n in 0..3000 { log.add("2027-01-05T08:00:0{n * 7 % 10}Z,grant,a,0,0\n") }
+  expect read_all(log).events.map(event => event.line)
+    == List.filled_by(3000, n => n).sorted_by(n => (n * 7 % 10, n)).map(n => n + 2)
+}
