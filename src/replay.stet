@@ -418,6 +418,8 @@ pub fn Replay.finish(take self) -> Findings {
   proved require @is_sound()
   claim result.faults == (old self).floor.faults
   claim result.ledger.total == (old self).ledger.total
+  claim result.ledger.by_jam.values().sum() == result.ledger.total
+  claim result.ledger.by_square.values().sum() == result.ledger.total
   claim every jam: JamId {
     result.ledger.charged_to(jam) == (old self).ledger.owed_by(jam)
   }
@@ -433,14 +435,27 @@ pub fn Replay.finish(take self) -> Findings {
 
     invariant every i in 0..@jams.size { not _rest.has(JamId(i)) or @jams[i] == (old self).jams[i] }
 
+    invariant every robot: Robot {
+      if @ledger.tabs.has(robot) {
+        (old self).ledger.tabs.get(robot) is some(tab) and _rest.has(tab.jam)
+      }
+    }
+
     @jams[Int(jam)].end_spell(group, @now)
-    for member in group.members {
+    spec tabs = @ledger.tabs
+    for at, member in group.members {
+      invariant every robot: Robot {
+        @ledger.tabs.has(robot) == (tabs.has(robot) and not has_robot(group.members[..at], robot))
+      }
+
       invariant @ledger.owes_the_same((old self).ledger)
 
       @ledger.close(member.robot)
     }
   }
 
+  // This is proved without the help of the check below.
+  prove @ledger.tabs.is_empty()
   if not @ledger.tabs.is_empty() { panic("every tab belongs to a current jam") }
   Findings {
     jams: take @jams,
