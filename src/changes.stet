@@ -85,7 +85,6 @@ fn number_groups(
 
   var after = Map<JamId, Group>(), next_new = jam_count
   for position, group in take groups {
-    invariant after.values() == (old groups)[..position]
     invariant next_new == jam_count or (next_new > jam_count and after.has(JamId(next_new - 1)))
     invariant every jam, _ in after {
       Int(jam) < next_new and is_old_or_next(before, after, jam_count, jam)

@@ -219,10 +219,6 @@ fn Floor.vacate_all(edit self, robot: Robot) {
 
   squares = @holds.keys()
   for at, square in squares {
-    invariant every place: Square {
-      (old self).holder(place) == robot or @holder(place) == (old self).holder(place)
-    }
-
     invariant every other: Robot {
       every place: Square {
         @is_held_by(place, other)

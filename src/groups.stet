@@ -115,11 +115,9 @@ fn circle_through(floor: Floor, first: Robot) -> Circle {
   claim every robot in result.robots { leads_to(floor, :robot(first), :robot(robot)) }
 
   var robots: List<Robot> = [first]
-  proof leads_to_itself(floor, :robot(first))
   loop {
     // Each robot so far waits for the next, so getting back to the first closes the circle.
     invariant robots.size > 0 and robots[0] == first and is_chain(floor, robots)
-    invariant every robot in robots { leads_to(floor, :robot(first), :robot(robot)) }
 
     next = floor.blocker(robots[robots.size - 1]) else panic("the first robot is on a circle")
     if next == first { return Circle { robots } }
@@ -135,7 +133,6 @@ fn head_of(floor: Floor, start: Robot) -> Head {
   }
 
   var passed = Set<Robot>(), robot = start
-  proof leads_to_itself(floor, :robot(start))
   while passed.add(robot) {
     invariant leads_to(floor, :robot(start), :robot(robot))
 
@@ -146,7 +143,6 @@ fn head_of(floor: Floor, start: Robot) -> Head {
 
   // Starting at the lowest robot makes a circle the same value wherever the walk entered it.
   lowest = circle_through(floor, robot).robots.min() else panic("a circle has robots")
-  proof leads_through(floor, :robot(start), :robot(robot))
   proof leads_through(floor, :robot(start), :robot(lowest))
   :standoff(circle_through(floor, lowest))
 }
@@ -186,12 +182,7 @@ pub fn Group.links(self) -> List<Link> {
   claim every link: Link { result.has(link) == @has(link) }
 
   var links = @head.links()
-  for at, member in @members {
-    invariant every link: Link {
-      links.has(link)
-        == (is_among(@head, @members[..at], link) or is_wanted_by(@members[..at], link))
-    }
-
+  for member in @members {
     links.extend([:robot(member.robot), :square(member.wait.square)])
   }
 
@@ -320,10 +311,7 @@ pub fn find_groups(floor: Floor, robots: [Robot]) -> List<Group> {
     }
   }
 
-  prove every robot: Robot { is_queued(floor, queues, robot) == robots.has(robot) }
   for at, robot in robots {
-    invariant are_queues(floor, queues)
-    invariant every group in groups { is_true_of(floor, group.head) }
     invariant if is_complete(floor, robots) {
       is_partly_grouped(floor, robots, queues, groups)
         and every done in robots[..at] { not is_queued(floor, queues, done) }

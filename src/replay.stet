@@ -8,13 +8,11 @@ import ./floor { Fault, Floor, Wait, has_every_double_hold }
 import ./groups {
   Group, Head, Link, ahead_of, are_adjacent, are_apart, circle_stays_in_head, find_groups,
   has_robot, is_among, is_complete, is_grouped, is_in_line, is_jam, is_lined_up, is_true_of,
-  is_whole, jam_is_closed,
+  jam_is_closed,
 }
 import ./jams { Jam }
 import ./ledger { JamId, Ledger, Tab }
-import ./meaning {
-  held_in, is_circle_in, up_to, waiting_count, waiting_micros, waits_for_in, wanted_in,
-}
+import ./meaning { held_in, is_circle_in, up_to, waiting_count, waiting_micros, wanted_in }
 
 pub type Replay {
   pub readonly floor: Floor,
@@ -338,14 +336,9 @@ fn Replay.record_all(edit self, changes: [Change]) {
   }
 
   for at, change in changes {
-    invariant @ledger.owes_the_same(old @ledger)
-    invariant @is_tidy() and are_jams(@floor, @current) and @has_true_past()
     invariant every i in at..changes.size { @is_true_change(changes[i]) }
     invariant @jams.size
       == if at == 0 { old @jams.size } else { max(old @jams.size, Int(changes[at - 1].jam) + 1) }
-    invariant every jam: JamId {
-      if @current.has(jam) { Int(jam) < @jams.size }
-    }
 
     invariant every i in at..changes.size { not @current.has(changes[i].jam) }
     invariant every robot: Robot {

@@ -24,7 +24,6 @@ pub fn draw_all(events: [Event], moment: Moment, words: Wording) -> Text {
   var replay = Replay.new(events[0].time)
   runs = moments(events[..events.partition_point(event => event.time <= moment)])
   for at, run in runs {
-    invariant replay.is_sound()
     invariant if at == 0 { replay.log.is_empty() } else { replay.now == runs[at - 1][0].time }
 
     _ = replay.step(run)

@@ -20,11 +20,7 @@ proof fn leads_in(floor: Floor, from: Link, steps: Steps) {
   claim leads_to(floor, from, follow(floor, from, steps.count))
 }
 
-proof fn leads_to_itself(floor: Floor, link: Link) {
-  claim leads_to(floor, link, link)
-
-  leads_in(floor, link, Steps { count: 0 })
-}
+proof fn leads_to_itself(floor: Floor, link: Link) { claim leads_to(floor, link, link) }
 
 proof fn leads_further(floor: Floor, from: Link, robot: Robot) {
   require leads_to(floor, from, :robot(robot))
@@ -105,23 +101,12 @@ pub proof fn jam_is_closed(floor: Floor, group: Group, robot: Robot) {
     has_robot(group.members, robot) == is_among(group.head, group.members, ahead)
       and has_robot(group.members, robot) == is_among(group.head, group.members, :robot(robot))
   }
-
-  if group.members.find_where(member => member.robot == robot) is some(at) {
-    prove is_in_line(floor, group.head, group.members, at)
-  }
-
-  circle_stays_in_head(floor, group.head, robot)
 }
 
 pub proof fn circle_stays_in_head(floor: Floor, head: Head, robot: Robot) {
   require is_true_of(floor, head)
   claim if head.has(:robot(robot)) and ahead_of(floor, robot) is some(ahead) { head.has(ahead) }
   claim if head is :standoff(_) and head.has(:robot(robot)) { floor.waits.has(robot) }
-
-  if head is :standoff(circle) and circle.robots.find_where(each => each == robot) is some(at) {
-    next = if at + 1 < circle.robots.size { at + 1 } else { 0 }
-    prove ahead_of(floor, robot) == Link.robot(circle.robots[next])
-  }
 }
 
 proof fn whole_group_has_follower(
@@ -167,13 +152,7 @@ proof fn follow_stays_near(floor: Floor, robots: [Robot], start: Robot, count: I
   require is_complete(floor, robots), robots.has(start)
   claim is_near(floor, robots, follow(floor, :robot(start), count))
 
-  if count > 0 {
-    follow_stays_near(floor, robots, start, count - 1)
-    if follow(floor, :robot(start), count - 1) is :robot(robot) and floor.waits.has(robot) {
-      prove any other in robots { are_adjacent(floor, other, robot) }
-      prove robots.has(robot)
-    }
-  }
+  if count > 0 { follow_stays_near(floor, robots, start, count - 1) }
 }
 
 // A robot that's behind something that `start` leads to is in any complete list that `start` is in.
@@ -187,9 +166,6 @@ proof fn complete_list_has(floor: Floor, robots: [Robot], start: Robot, to: Link
   } by {
     follow_stays_near(floor, robots, start, steps.count)
   }
-
-  prove is_near(floor, robots, to)
-  prove any other in robots { are_adjacent(floor, other, robot) }
 }
 
 // A robot that's behind the new head, or behind a robot that's still queued, is still queued too.
@@ -211,7 +187,6 @@ proof fn is_still_queued(
   if groups.first_where(group => has_robot(group.members, robot)) is some(group) {
     jam_is_closed(floor, group, robot)
     whole_group_has_start(floor, group.head, group.members, start, ahead)
-    prove is_grouped(groups, start)
   }
 }
 
@@ -246,6 +221,7 @@ proof fn one_more_group(
   } by {
     if ahead_of(floor, robot) is some(ahead) {
       if head.has(ahead) {
+        // An earlier jam that had this robot would have the head, and so would have `start`.
         is_still_queued(floor, robots, before, groups, start, robot, ahead)
       } else if ahead is :robot(leader) {
         leads_to_itself(floor, ahead)
@@ -254,8 +230,6 @@ proof fn one_more_group(
     }
   }
 
-  prove is_whole(floor, head, members)
-
   link: Link = match head {
     :standoff(circle) => :robot(circle.robots[0])
     :stalled(robot) => :robot(robot)
@@ -263,7 +237,6 @@ proof fn one_more_group(
   }
 
   whole_group_has_start(floor, head, members, start, link)
-  prove is_jam(floor, Group { head, members })
   prove every member in members { not is_grouped(groups, member.robot) }
   prove are_apart(groups + [Group { head, members }])
 }

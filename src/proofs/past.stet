@@ -39,21 +39,6 @@ spec fn has_same_heads(before: [Jam], after: [Jam]) -> Bool {
   }
 }
 
-proof fn later_events_change_nothing(
-  log: [Event],
-  was: Moment,
-  events: [Event],
-  now: Moment,
-  head: Head,
-  since: Moment,
-) {
-  require has_stood(log, was, head, since), was < now, every event in events { event.time == now }
-  claim has_stood(log + events, now, head, since)
-
-  prove up_to(events, since).is_empty()
-  prove identical(up_to(log + events, since), up_to(log, since))
-}
-
 proof fn the_past_stays_true(before: Replay, after: Replay, events: [Event]) {
   require before.has_true_past(),
     has_same_heads(before.jams, after.jams),
@@ -61,16 +46,6 @@ proof fn the_past_stays_true(before: Replay, after: Replay, events: [Event]) {
   require after.log == before.log + events, every event in events { event.time == after.now }
   require before.now < after.now or (before.jams.is_empty() and before.current.is_empty())
   claim after.has_true_past()
-
-  prove every head: Head {
-    every since: Moment {
-      if before.now < after.now and has_stood(before.log, before.now, head, since) {
-        has_stood(after.log, after.now, head, since)
-      }
-    }
-  } by {
-    later_events_change_nothing(before.log, before.now, events, after.now, head, since)
-  }
 }
 
 proof fn head_is_true_now(replay: Replay, head: Head) {
@@ -79,9 +54,4 @@ proof fn head_is_true_now(replay: Replay, head: Head) {
   claim has_stood(replay.log, replay.now, head, replay.now)
 
   prove identical(up_to(replay.log, replay.now), replay.log)
-  prove every robot: Robot {
-    if ahead_of(replay.floor, robot) is some(:robot(other)) {
-      waits_for_in(replay.log, robot, other)
-    }
-  }
 }

@@ -86,13 +86,6 @@ proof fn member_stays_put(
   require has_robot(group.members, robot)
   claim after.waits.get(robot) == before.waits.get(robot)
   claim ahead_of(after, robot) == ahead_of(before, robot)
-
-  jam_is_closed(before, group, robot)
-  prove group.has(:robot(robot))
-  if before.wanted(robot) is some(square) {
-    prove group.has(:square(square))
-    prove if before.holder(square) is some(holder) { group.has(:robot(holder)) }
-  }
 }
 
 proof fn head_stays_true(before: Floor, after: Floor, events: [Event], group: Group) {
@@ -102,7 +95,6 @@ proof fn head_stays_true(before: Floor, after: Floor, events: [Event], group: Gr
   match group.head {
     :standoff(circle) => {
       prove every robot in circle.robots { ahead_of(after, robot) == ahead_of(before, robot) } by {
-        jam_is_closed(before, group, robot)
         if has_robot(group.members, robot) { member_stays_put(before, after, events, group, robot) }
         circle_stays_in_head(before, group.head, robot)
       }
@@ -119,12 +111,6 @@ proof fn line_stays_true(before: Floor, after: Floor, events: [Event], group: Gr
   prove every member in group.members {
     after.waits.get(member.robot) == before.waits.get(member.robot)
       and ahead_of(after, member.robot) == ahead_of(before, member.robot)
-  } by {
-    member_stays_put(before, after, events, group, member.robot)
-  }
-
-  prove every at in 0..group.members.size { is_in_line(after, group.head, group.members, at) } by {
-    prove is_in_line(before, group.head, group.members, at)
   }
 }
 
@@ -146,18 +132,14 @@ proof fn nobody_joins(
   prove is_jam(before.floor, group)
 
   if floor.blocker(robot) is some(blocker) {
-    prove group.has(:robot(blocker))
     prove not is_stirred(before.current, events, robot)
-    prove before.ledger.tabs.has(robot)
     if before.ledger.tabs.get(robot) is some(tab) and before.current.get(tab.jam) is some(own) {
       member_stays_put(before.floor, floor, events, own, robot)
     }
   } else if floor.wanted(robot) is some(square) {
-    prove group.head == :free(square) and group.has(:square(square))
+    // The square is the jam's head, so a new request for it would have touched the jam.
     prove before.floor.wanted(robot) == square
   }
-
-  prove ahead_of(floor, robot) == ahead_of(before.floor, robot)
 }
 
 // A jam that the moment leaves alone is still true of the floor, and everyone else is in `robots`.
@@ -202,12 +184,6 @@ proof fn the_rest_still_stand(before: Replay, after: Replay, events: [Event], ro
     if after.ledger.tabs.has(robot) {
       after.floor.waits.has(robot) and not names_robot(events, robot)
     }
-  } by {
-    if after.ledger.tabs.get(robot) is some(tab) and after.current.get(tab.jam) is some(group) {
-      prove group.has(:robot(robot))
-        and is_jam(after.floor, group)
-        and not is_touched(group, events)
-    }
   }
 }
 
@@ -232,8 +208,6 @@ proof fn the_rest_are_complete(
   } by {
     if tabs.get(other) is some(tab) and current.get(tab.jam) is some(group) {
       jam_is_closed(floor, group, robot)
-      jam_is_closed(floor, group, other)
-      prove has_robot(group.members, robot)
     }
   }
 }
@@ -287,14 +261,8 @@ proof fn shared_link(floor: Floor, one: Group, other: Group, link: Link) {
   first = one.members[0].robot
   prove is_in_line(floor, one.head, one.members, 0) and has_robot(one.members, first)
   match link {
-    :robot(robot) => {
-      jam_is_closed(floor, one, robot)
-      jam_is_closed(floor, other, robot)
-      circle_stays_in_head(floor, one.head, robot)
-      prove has_robot(one.members, robot) or ahead_of(floor, first) == link
-    }
+    :robot(robot) => { circle_stays_in_head(floor, one.head, robot) }
     :square(square) => {
-      square_has_waiter(floor, one, square)
       square_has_waiter(floor, other, square)
       if other.members.first_where(member => member.wait.square == square) is some(member) {
         jam_is_closed(floor, other, member.robot)

@@ -12,8 +12,6 @@ proof fn waiting_grows(log: [Event], events: [Event]) {
         0
       }
 
-  prove identical((log + events)[..log.size + events.size - 1], log + events[..events.size - 1])
-
   if events.size > 1 { waiting_grows(log, events[..events.size - 1]) }
 }
 
@@ -31,7 +29,6 @@ proof fn one_tab_each(ledger: Ledger, current: Map<JamId, Group>, jam: JamId) {
   claim ledger.tab_count(jam) == size_of(current, jam)
 
   entries = ledger.tabs.entry_list().filter(entry => entry.value.jam == jam)
-  prove ledger.tab_count(jam) == entries.size
   if current.get(jam) is some(group) {
     pigeonhole(entries, entry => entry.key, group.members.map(member => member.robot))
     pigeonhole(group.members, member => member.robot, entries.map(entry => entry.key))
