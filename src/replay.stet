@@ -52,9 +52,7 @@ pub spec fn Replay.is_sound(self) -> Bool {
     and is_index_of(@jam_of, @current)
     and @is_up_to_date()
     and @has_true_past()
-    and every jam: JamId {
-      if @current.has(jam) { Int(jam) < @jams.size }
-    }
+    and @knows_its_jams()
 }
 
 // Whether what the head says was so in the log, after all of the events at that time.
@@ -93,14 +91,6 @@ spec fn are_tabs_of(tabs: Map<Robot, Tab>, current: Map<JamId, Group>) -> Bool {
         current.get(tab.jam) is some(group) and has_robot(group.members, robot)
       }
     }
-}
-
-spec fn is_index_of(jam_of: Map<Link, JamId>, current: Map<JamId, Group>) -> Bool {
-  every link: Link {
-    every jam: JamId {
-      (jam_of.get(link) == jam) == (current.get(jam) is some(group) and group.has(link))
-    }
-  }
 }
 
 pub fn Replay.new(start: Moment) -> Replay {
@@ -152,12 +142,11 @@ pub fn Replay.step(edit self, events: [Event]) -> List<Change> {
 
   @record_all(changes)
 
-  // This is proved without the help of the check below.
+  // The check below is a backstop, and no proof relies on it.
   prove @ledger.tabs.size == @floor.waits.size by {
     same_keys_same_size(@ledger.tabs, @floor.waits)
   }
 
-  // The ledger refuses a second tab for a robot, and this catches a robot that has none.
   if @ledger.tabs.size != @floor.waits.size { panic("every waiting robot is in a jam") }
   changes
 }
@@ -198,8 +187,7 @@ fn Replay.take_touched(edit self, events: [Event], edit touched: Map<JamId, Grou
   claim every robot: Robot {
     result.has(robot)
       == (@floor.waits.has(robot)
-        and (names_robot(events, robot)
-          or ((old @ledger).tabs.has(robot) and not @ledger.tabs.has(robot))))
+        and (names_robot(events, robot) or was_closed(old @ledger, @ledger, robot)))
   }
 
   var robots = events.map(event => event.robot)
@@ -207,9 +195,7 @@ fn Replay.take_touched(edit self, events: [Event], edit touched: Map<JamId, Grou
     invariant @is_tidy() and is_split(old @current, @current, touched)
     invariant @ledger.owes_the_same(old @ledger)
     invariant every robot: Robot {
-      robots.has(robot)
-        == (names_robot(events, robot)
-          or ((old @ledger).tabs.has(robot) and not @ledger.tabs.has(robot)))
+      robots.has(robot) == (names_robot(events, robot) or was_closed(old @ledger, @ledger, robot))
     }
 
     invariant every jam: JamId {
@@ -239,9 +225,7 @@ fn Replay.take_touched(edit self, events: [Event], edit touched: Map<JamId, Grou
     invariant @is_tidy() and is_split(old @current, @current, touched)
     invariant @ledger.owes_the_same(old @ledger)
     invariant every robot: Robot {
-      robots.has(robot)
-        == (names_robot(events, robot)
-          or ((old @ledger).tabs.has(robot) and not @ledger.tabs.has(robot)))
+      robots.has(robot) == (names_robot(events, robot) or was_closed(old @ledger, @ledger, robot))
     }
 
     invariant every jam: JamId {
@@ -280,9 +264,7 @@ fn Replay.take_jam(
 
   claim every robot: Robot {
     (not @ledger.tabs.has(robot) or (old @ledger).tabs.has(robot))
-      and robots.has(robot)
-        == ((old robots).has(robot)
-          or ((old @ledger).tabs.has(robot) and not @ledger.tabs.has(robot)))
+      and robots.has(robot) == ((old robots).has(robot) or was_closed(old @ledger, @ledger, robot))
   }
 
   jam = @jam_of.get(link) else return
@@ -317,9 +299,7 @@ fn Replay.take_jam(
 
 fn Replay.record_all(edit self, changes: [Change]) {
   proved require @is_tidy() and are_jams(@floor, @current) and are_numbered(changes, @jams.size)
-  proved require every jam: JamId {
-    if @current.has(jam) { Int(jam) < @jams.size }
-  }
+  proved require @knows_its_jams()
 
   proved require every change in changes { not @current.has(change.jam) }
   proved require can_be_added(@floor, @ledger.tabs, changes)
@@ -327,9 +307,7 @@ fn Replay.record_all(edit self, changes: [Change]) {
   claim @has_true_past()
   claim @ledger.owes_the_same(old @ledger)
   claim @is_tidy() and are_jams(@floor, @current)
-  claim every jam: JamId {
-    if @current.has(jam) { Int(jam) < @jams.size }
-  }
+  claim @knows_its_jams()
 
   claim every robot: Robot {
     @ledger.tabs.has(robot) == ((old @ledger).tabs.has(robot) or is_in_any(changes, robot))
@@ -447,7 +425,7 @@ pub fn Replay.finish(take self) -> Findings {
     }
   }
 
-  // This is proved without the help of the check below.
+  // The check below is a backstop, and no proof relies on it.
   prove @ledger.tabs.is_empty()
   if not @ledger.tabs.is_empty() { panic("every tab belongs to a current jam") }
   Findings {
@@ -466,6 +444,7 @@ pub fn replay_all<E>(events: [Event], watch: fn(Floor, [Event], [Change]) fails 
     result.ledger.by_square.values().sum() == result.ledger.total
   }
 
+  // That total is the log's own.
   claim if succeeds { result.ledger.total == waiting_micros(events) }
 
   // Each time that the log puts two robots on one square, that's among the faults.

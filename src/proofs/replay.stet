@@ -1,6 +1,24 @@
 // The reasons why a moment may leave most jams alone, and only group the other robots again.
 part of replay
 
+spec fn is_index_of(jam_of: Map<Link, JamId>, current: Map<JamId, Group>) -> Bool {
+  every link: Link {
+    every jam: JamId {
+      (jam_of.get(link) == jam) == (current.get(jam) is some(group) and group.has(link))
+    }
+  }
+}
+
+spec fn Replay.knows_its_jams(self) -> Bool {
+  every jam: JamId {
+    if @current.has(jam) { Int(jam) < @jams.size }
+  }
+}
+
+spec fn was_closed(before: Ledger, after: Ledger, robot: Robot) -> Bool {
+  before.tabs.has(robot) and not after.tabs.has(robot)
+}
+
 // Whether the tabs and the index agree with the current jams, as they do even partway through a
 // step.
 spec fn Replay.is_tidy(self) -> Bool {
@@ -150,8 +168,7 @@ proof fn the_rest_still_stand(before: Replay, after: Replay, events: [Event], ro
   require every robot: Robot {
     robots.has(robot)
       == (after.floor.waits.has(robot)
-        and (names_robot(events, robot)
-          or (before.ledger.tabs.has(robot) and not after.ledger.tabs.has(robot))))
+        and (names_robot(events, robot) or was_closed(before.ledger, after.ledger, robot)))
   }
 
   claim are_jams(after.floor, after.current)
