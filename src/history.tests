@@ -13,8 +13,8 @@ const two_jams = """
   9 D release 5,0
   """
 
-fn history_of(numbers: [Int], min_waiting: Duration = 0s) -> Text {
-  evidence = evidence_of(two_jams)
+fn history_of(numbers: [Int], min_waiting: Duration = 0s, script: Str = two_jams) -> Text {
+  evidence = evidence_of(script)
   findings = replay_all(evidence.events, (_, _, _) => {})
   chosen = choose(findings, numbers, min_waiting)
   var text = ""
@@ -59,4 +59,16 @@ test "jams with little waiting can be left out" {
 test "a number that no jam has is refused" {
   number = each(-1, 0, 3)
   expect history_of([1, number]) fails NoSuchJam { .. }
+}
+
+test "a long circle is given in full, in the heading, the steps and the map" {
+  var script = ""
+  for n in 0..40 {
+    script.add("0 R{n} grant {n},0\n1 R{n} request {(n + 1) % 40},0\n")
+  }
+
+  names = List.filled_by(40, n => "R{n}")
+  text = history_of([1], script: script)
+  expect text.starts_with("Jam 1: a standoff of {names[..39].join(", ")} and R39 at (0,0)\n")
+  expect text.count("Standoff: {names.join(" -> ")} -> R0\n") == 2
 }

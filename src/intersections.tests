@@ -62,3 +62,18 @@ test "a jump or a rescue isn't traffic" {
     """)
   expect traffic.neighbors.is_empty()
 }
+
+test "squares are ranked by their waiting, and then by x and y, as far as the limit" {
+  (traffic, ledger) = observe_all("""
+    0 A request 9,0
+    1 B request 5,1
+    1 C request 5,0
+    1 D request 4,2
+    2 E request 0,0
+    3 F request 1,1
+    """)
+  top = each(2, 10)
+  rows = traffic.worst_squares(ledger, top).lines()
+  expect rows[3..].map(row => row.cut(' ').0).join(" ")
+    == ["(9,0)", "(4,2)", "(5,0)", "(5,1)", "(0,0)"].first_items(top).join(" ")
+}

@@ -184,7 +184,10 @@ test "each jam's number, head, square, rescues and outcome are the model's" (
   seed: u32,
   is_faulty: Bool,
 ) {
-  events = random_log(seed, is_faulty)
+  // A coarse clock crowds events into moments, so that jams join and break in several ways at once.
+  tick = each(1s, 8s)
+  events =
+    random_log(seed, is_faulty).map(event => Event { ..event, time: event.time.round_down(tick) })
   findings = replay_all(events, (_, _, _) => {})
   records = records_of(events)
   expect findings.jams.size == records.size

@@ -82,3 +82,17 @@ test "a standoff is at a square of its first robot, which a robot outside the ci
   expect findings_of("{circle}2 D request 1,1\n3 B rescue").jams[0].cause.square == square(1)
   expect findings_of("{circle}2 A request 1,1\n3 B rescue").jams[0].cause.square == square(1, 1)
 }
+
+test "a jam whose robots scatter joins the jam that got the most of them" {
+  findings = findings_of("""
+    1 E request 1,0
+    1 F request 2,0
+    2 G request 0,0
+    2 H request 0,0
+    2 I request 0,0
+    3 G request 1,0
+    3 H request 2,0
+    3 I request 2,0
+    """)
+  expect findings.jams.map(jam => jam.ending) == [:unfinished, :unfinished, :joined(JamId(1))]
+}
