@@ -4,6 +4,8 @@
 SPEC.md is a brief, and comes with no sample log. These are the choices to confirm.
 
 - **What does a real log look like?** We read CSV with the columns time, event, robot, x and y.
+- **Can a cell have several lines?** We allow it, but refuse one that seems to have an event in it,
+  as the rule below says. That also refuses a real note with a bare time on a line of its own.
 - **Can a robot ask for several squares at once?** We assume not: a new request replaces the robot's
   last one. The log has no "cancel", so keeping both would invent standoffs for rerouted robots.
 - **What does a rescue do?** We assume that a person lifts the robot off the floor, which ends its
@@ -50,6 +52,7 @@ SPEC.md is a brief, and comes with no sample log. These are the choices to confi
 - A jam that's still there when the log ends is measured up to the log's last time.
 - A quoted cell may run over several lines, but is refused if one of those lines, or a part of one
   between commas, is a time. Two stray quotes could otherwise hide all the events between them.
+- Squares with equal waiting are ranked by x, and then by y.
 - Times are kept to the microsecond. Dates are left out if the whole log is on one day in UTC.
 - A history has maps of the jam as it formed, as it got the head that it's listed under, and at its
   largest. Maps are cropped to 14 squares each way around the head, and y grows down the page.
