@@ -39,11 +39,11 @@ SPEC.md is a brief, and comes with no sample log. These are the choices to confi
 - A rerouted robot is still in the same wait. One that gets its square and asks for the next begins
   a new wait, even at the same time.
 - A jam that ever had a circle is listed as a standoff, under its longest circle, with all of its
-  waiting. Any other jam is listed under the head that it had for the longest stretch. The
-  earlier stretch wins a tie.
-- A jam's `At` is a square that's wanted directly at that head, just before the stretch ends. If a
-  stalled robot blocks several, it's the one that the first of their robots wants. For a standoff,
-  the same goes for the squares of the circle's first robot.
+  waiting. Any other jam is listed under the head that it had for the longest stretch. The earlier
+  stretch wins a tie.
+- A jam's `At` is taken just before that stretch ends. It's the free square at the head, or else the
+  square wanted by the first of the robots that wait directly for the stalled robot. For a standoff,
+  the circle's first robot takes the stalled robot's place.
 - A jam's rescues are those of its waiting robots, and of the stalled robot at its head.
 - If a square is held twice, its waiters wait for the robot that got it last. A circle through such
   a square is marked as in doubt in histories and maps.
