@@ -95,3 +95,28 @@ test "a reader that goes away ends the tool with 141" with scenarios {
     expect process.wait_for_exit(1m) == 141
   })
 }
+
+test "a double hold is reported, however close together its times are" with scenarios {
+  with_tool(() => {
+    lines = each(
+      "2027-06-30T23:59:60.5Z,grant,R2,0,0\n2027-07-01T00:00:00.2Z,release,R1,0,0",
+      "2027-01-05T08:00:01.0000009Z,release,R1,0,0\n2027-01-05T08:00:01.0000001Z,grant,R2,0,0",
+    )
+    run = run_command("report -", input: "{one_grant}{lines}")
+    expect run.exit_code == 1 and run.stdout.contains("R2 got it while R1 held it")
+  })
+}
+
+test "a leap second doesn't make a standoff of waits that never overlapped" with scenarios {
+  with_tool(() => {
+    run = run_command("report -", input: """
+      time,event,robot,x,y
+      2027-06-30T23:59:50Z,grant,R1,0,0
+      2027-06-30T23:59:50Z,grant,R2,1,0
+      2027-06-30T23:59:55Z,request,R1,1,0
+      2027-06-30T23:59:60.9Z,release,R1,1,0
+      2027-07-01T00:00:00.1Z,request,R2,0,0
+      """)
+    expect run.exit_code == 0 and not run.stdout.contains("Standoffs:")
+  })
+}
