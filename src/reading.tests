@@ -116,3 +116,20 @@ test "every event of a long log is kept, and those that tie stay in the order of
   expect read_all(log).events.map(event => event.line)
     == List.filled_by(3000, n => n).sorted_by(n => (n * 7 % 10, n)).map(n => n + 2)
 }
+
+// Times around a leap second, from earliest to latest.
+fn close_times() -> List<Text> {
+  seconds = ["06-30T23:59:59", "06-30T23:59:60", "07-01T00:00:00"]
+  fractions = ["", ".000000001", ".000000999", ".000001", ".5", ".999999", ".999999999"]
+  seconds.flat_map(second => fractions.map(fraction => "2027-{second}{fraction}Z"))
+}
+
+test "events come in the order of their times as written, and then of their lines" (
+  picks: List<u8>,
+) {
+  times = close_times()
+  ranks = picks.map(pick => Int(pick) % times.size)
+  rows = ranks.map(rank => "{times[rank]},grant,a,0,0\n")
+  expect read_all("{header}{rows.join("")}").events.map(event => event.line)
+    == List.filled_by(ranks.size, n => n).sorted_by(n => (ranks[n], n)).map(n => n + 2)
+}
