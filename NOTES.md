@@ -53,7 +53,9 @@ SPEC.md is a brief, and comes with no sample log. These are the choices to confi
 - A quoted cell may run over several lines, but is refused if one of those lines, or a part of one
   between commas, is a time. Two stray quotes could otherwise hide all the events between them.
 - Squares with equal waiting are ranked by x, and then by y.
-- Times are kept to the microsecond. Dates are left out if the whole log is on one day in UTC.
+- Lines are sorted by their times to the nanosecond. Everywhere else, the lines of one microsecond
+  have the same time. A leap second counts as part of the microsecond before it.
+- Dates are left out if the whole log is on one day in UTC.
 - A history has maps of the jam as it formed, as it got the head that it's listed under, and at its
   largest. Maps are cropped to 14 squares each way around the head, and y grows down the page.
 - `map` refuses a time before the log's first event or after its last.

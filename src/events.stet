@@ -28,12 +28,20 @@ pub fn Action.square(self) -> Square? {
   }
 }
 
-// `line` is the event's line number in the log, so no two events share one.
-pub data Event { time: Moment, line: Int, robot: Robot, action: Action }
+pub data Event {
+  time: Moment,
+  nanos: i32 = 0,  // how long after `time` it was stamped, which only decides the order
+  line: Int,       // its line number in the log, so no two events share one
+  robot: Robot,
+  action: Action,
+}
+
+// Events happened in the order of their stamps, and those that tie in the order of their lines.
+pub fn Event.order(self) -> (Moment, i32, Int) { (@time, @nanos, @line) }
 
 pub data Names { by_robot: List<Text> }
 
 pub fn Names.of(self, robot: Robot) -> Str { @by_robot[Int(robot)] }
 
-// The events are in order of time, and those with the same time are in the order of their lines.
+// The events are sorted by `Event.order`.
 pub data Evidence { events: List<Event>, names: Names }

@@ -35,11 +35,11 @@ pub fn Scene.narrate(self, change: Change) -> List<Text> {
   @events_told(change) + @moves_told(change) + @standoffs_told(change)
 }
 
-// The events that name any of the jam's robots or squares, in the order of their lines.
+// The events that name any of the jam's robots or squares, in the order that they happened.
 fn Scene.events_near(self, links: Set<Link>) -> List<Event> {
   var near = List<Event>()
   for link in links { near.extend(@events.get(link) else continue) }
-  near.sort_by(event => event.line)
+  near.sort_by(event => event.order())
   near.dedup()
   near
 }

@@ -1,8 +1,8 @@
 // Reads a log, which is CSV, into events. It stops at the first line that it can't understand,
 // because a skipped release or grant could make a standoff out of nothing.
 import csv
-import time
 import ./events { Action, Event, Evidence, Names, Robot, Square }
+import ./stamps
 
 pub type Problem =
   | not_csv(csv.ErrorKind)
@@ -88,8 +88,10 @@ fn number_robot(edit robots: Set<Text>, name: Str) -> Robot {
 
 fn parse_event(row: [Text], line: Int, columns: Columns, edit robots: Set<Text>) -> Event {
   if row.size != columns.count { fail Problem.wrong_cell_count(row.size, columns.count) }
+  stamp = stamps.parse(row[columns.time].trim()) else fail Problem.bad_time
   Event {
-    time: time.parse(row[columns.time].trim()) else fail Problem.bad_time,
+    time: stamp.moment,
+    nanos: stamp.nanos,
     line,
     robot: number_robot(edit robots, row[columns.robot].trim()),
     action: parse_action(row[columns.event].trim(), row[columns.x].trim(), row[columns.y].trim()),
@@ -100,7 +102,7 @@ fn parse_event(row: [Text], line: Int, columns: Columns, edit robots: Set<Text>)
 // them. Those are told from a real note of several lines by their times.
 fn swallows_event(cell: Str) -> Bool {
   cell.has('\n')
-    and cell.lines().any(line => line.split(',').any(part => time.parse(part.trim()) is not none))
+    and cell.lines().any(line => line.split(',').any(part => stamps.parse(part.trim()) is not none))
 }
 
 // Takes a log a line at a time, so that a whole shift's text never has to be in memory.
@@ -147,13 +149,13 @@ pub fn Reader.finish(take self) -> Evidence {
   }
 
   claim if succeeds {
-    every i in 1..result.events.size { result.events[i - 1].time <= result.events[i].time }
+    every i in 1..result.events.size { result.events[i - 1].order() <= result.events[i].order() }
   }
 
   @accept(@rows.end())
   if @columns is none { fail InvalidLine { line: 1, problem: :no_header } }
 
   // A log that was merged from several controllers may be out of order.
-  @events.sort_by_int(event => event.time.micros())
+  @events.sort_by(event => event.order())
   Evidence { events: take @events, names: Names { by_robot: @robots.keys() } }
 }

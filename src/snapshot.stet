@@ -1,8 +1,8 @@
 // Draws every jam as it stood at a chosen time.
-import time
 import ./events { Event }
 import ./floor_map
 import ./replay { Replay, moments }
+import ./stamps
 import ./wording { Wording, jam_number }
 
 pub table TimeProblem | message: Str {
@@ -12,8 +12,9 @@ pub table TimeProblem | message: Str {
 
 // Accepts a time in either of the ways that the output gives them.
 pub fn parse_time(text: Str, events: [Event], words: Wording) -> Moment {
-  on_only_day = if words.only_day is some(day) { time.parse("{day}T{text}Z") } else { none }
-  moment = time.parse(text) else on_only_day else fail TimeProblem.unreadable
+  on_only_day = if words.only_day is some(day) { stamps.parse("{day}T{text}Z") } else { none }
+  stamp = stamps.parse(text) else on_only_day else fail TimeProblem.unreadable
+  moment = stamp.moment
   is_covered = not events.is_empty() and events[0].time <= moment <= events[events.size - 1].time
   if not is_covered { fail TimeProblem.outside_log }
   moment
