@@ -133,3 +133,18 @@ test "events come in the order of their times as written, and then of their line
   expect read_all("{header}{rows.join("")}").events.map(event => event.line)
     == List.filled_by(ranks.size, n => n).sorted_by(n => (ranks[n], n)).map(n => n + 2)
 }
+
+test "stray quotes can't hide an event with a bad time, or one after a lone CR" {
+  rest = each("\n2027-01-05 08:00:01", "\r2027-01-05T08:00:01Z")
+  first = "time,event,robot,x,y,note\n2027-01-05T08:00:00Z,grant,a,0,0,\"slow"
+  expect read_all("{first}{rest},grant,b,0,0,gap of 5\"") fails InvalidLine {
+    line: 2,
+    problem: :swallowed_event,
+  }
+}
+
+test "a note may have a time or an event's name in it" {
+  note = each("stuck since\n2027-01-05T07:00:00Z", "wheel jammed, so\nrescue, then restart")
+  evidence = read_all("time,event,robot,x,y,note\n2027-01-05T08:00:00Z,grant,a,0,0,\"{note}\"")
+  expect evidence.events.size == 1
+}
