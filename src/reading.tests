@@ -1,3 +1,5 @@
+import random
+
 const header = "time,event,robot,x,y\n"
 
 fn read_all(text: [u8]) -> Evidence {
@@ -147,4 +149,30 @@ test "a note may have a time or an event's name in it" {
   note = each("stuck since\n2027-01-05T07:00:00Z", "wheel jammed, so\nrescue, then restart")
   evidence = read_all("time,event,robot,x,y,note\n2027-01-05T08:00:00Z,grant,a,0,0,\"{note}\"")
   expect evidence.events.size == 1
+}
+
+test "stray quotes never join two rows into one, even if a cell is damaged" (seed: u32) {
+  var rng = random.new(seed), columns = [0, 1, 2, 3, 4, 5]
+  rng.shuffle(edit columns)
+  names = ["time", "event", "robot", "x", "y", "note"]
+  action = ["request", "grant", "release", "rescue"][rng.below(4)]
+  cells = ["2027-01-05T08:00:00Z", action, "a", "0", "0"]
+  damaged = each(0..5)
+  line_break = each("\n", "\r\n", "\r")
+
+  // Only a cell that ends up between the quotes is damaged, since any other is read as usual.
+  note_at = columns.find(5) else panic("there's a note")
+  var first = List<Text>(), second = List<Text>()
+  for at, column in columns {
+    first.push(if at == note_at { "\"slow" } else { cells[column] })
+    second.push(if at == note_at { "gap of 5\"" } else { cells[column] })
+    if column == damaged {
+      if at > note_at { first[at] = "?" } else { second[at] = "?" }
+    }
+  }
+
+  titles = columns.map(column => names[column])
+  expect read_all(
+    "{titles.join(",")}\n{first.join(",")}{line_break}{second.join(",")}"
+  ) fails InvalidLine { line: 2, problem: :swallowed_event }
 }
