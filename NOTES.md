@@ -5,7 +5,8 @@ SPEC.md is a brief, and comes with no sample log. These are the choices to confi
 
 - **What does a real log look like?** We read CSV with the columns time, event, robot, x and y.
 - **Can a cell have several lines?** We allow it, but refuse one that seems to have an event in it,
-  as the rule below says. That also refuses a real note with a bare time on a line of its own.
+  as the rule below says. A real note that looks like that is refused too. If no log has such
+  cells, refusing them all would be safer.
 - **Can a robot ask for several squares at once?** We assume not: a new request replaces the robot's
   last one. The log has no "cancel", so keeping both would invent standoffs for rerouted robots.
 - **What does a rescue do?** We assume that a person lifts the robot off the floor, which ends its
@@ -50,8 +51,9 @@ SPEC.md is a brief, and comes with no sample log. These are the choices to confi
 - A grant needs no request, so a log can begin by granting each robot the square that it stands on.
   Without those lines, each robot's first release is a fault.
 - A jam that's still there when the log ends is measured up to the log's last time.
-- A quoted cell may run over several lines, but is refused if one of those lines, or a part of one
-  between commas, is a time. Two stray quotes could otherwise hide all the events between them.
+- A quoted cell may run over several lines, but is refused if a comma sets off a time in it, or if
+  it has four commas or more and one sets off an event's name. Two stray quotes could otherwise hide
+  all the events between them.
 - Squares with equal waiting are ranked by x, and then by y.
 - Lines are sorted by their times to the nanosecond. Everywhere else, the lines of one microsecond
   have the same time. A leap second counts as part of the microsecond before it.

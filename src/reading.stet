@@ -73,6 +73,8 @@ fn parse_action(event: Str, x: Str, y: Str) -> Action {
   }
 }
 
+fn is_event_name(name: Str) -> Bool { name is "request" | "grant" | "release" | "rescue" }
+
 fn is_robot_name(name: Str) -> Bool {
   not name.is_empty() and not name.chars.any(char => char.is_unsafe_to_print())
 }
@@ -98,11 +100,22 @@ fn parse_event(row: [Text], line: Int, columns: Columns, edit robots: Set<Text>)
   }
 }
 
+const line_breaks = ascii_set("\r\n")
+
+// A row has at least five cells.
+const min_row_commas = 4
+
 // Two stray quotes in a column of notes are valid CSV, but make one cell of all the events between
-// them. Those are told from a real note of several lines by their times.
+// them. Those are told from a real note of several lines by their times, or, in case a time is
+// damaged, by their events' names.
 fn swallows_event(cell: Str) -> Bool {
-  cell.has('\n')
-    and cell.lines().any(line => line.split(',').any(part => stamps.parse(part.trim()) is not none))
+  if cell.find_in(line_breaks) is none { return false }
+  has_whole_row = cell.count(",") >= min_row_commas
+  cell.split_in(line_breaks).any(line => {
+    line.has(',') and line.split(',').any(part => {
+      stamps.parse(part.trim()) is not none or (has_whole_row and is_event_name(part.trim()))
+    })
+  })
 }
 
 // Takes a log a line at a time, so that a whole shift's text never has to be in memory.
