@@ -48,6 +48,19 @@ test "a long line is cropped around its head, and the key still has every robot"
   expect drawn.ends_with("  AD  R29 waits for (28,0), held by R28\n")
 }
 
+test "a standoff's map shows its circle, even if one of its robots holds a square far away" {
+  drawn = map_of("""
+    0 R1 grant 91,0
+    0 R2 grant 90,0
+    1 R2 grant 0,0
+    1 R3 grant 1,0
+    2 R1 request 90,0
+    2 R2 request 1,0
+    2 R3 request 0,0
+    """)
+  expect drawn.contains("[A>] [B<]")
+}
+
 test "a jam can reach the far corners of the floor" {
   drawn = map_of("0 R1 grant -2147483648,-2147483648\n1 R1 request 2147483647,2147483647")
   expect drawn.contains("?\n") and drawn.contains("1 more square off the map")

@@ -77,10 +77,10 @@ test "a jam whose head blocks several squares is at the first robot's, as the st
   expect findings_of("{both}9 B release 0,1\n10 A rescue").jams[0].cause.square == square(0)
 }
 
-test "a standoff is at a square of its first robot, which a robot outside the circle may want" {
+test "a standoff is at the square of its first robot that its circle wants" {
   circle = "0 B grant 1,1\n1 C request 1,0\n1 B request 2,0\n"
   expect findings_of("{circle}2 D request 1,1\n3 B rescue").jams[0].cause.square == square(1)
-  expect findings_of("{circle}2 A request 1,1\n3 B rescue").jams[0].cause.square == square(1, 1)
+  expect findings_of("{circle}2 A request 1,1\n3 B rescue").jams[0].cause.square == square(1)
 }
 
 test "a jam whose robots scatter joins the jam that got the most of them" {
