@@ -25,6 +25,13 @@ pub type Jam {
 }
 
 fn spell_of(group: Group, start: Moment, end: Moment) -> Spell {
+  // A standoff is never placed at a square that its circle doesn't want.
+  claim if result.head is :standoff(circle) {
+    any member in group.members {
+      circle.robots.has(member.robot) and member.wait.square == result.square
+    }
+  }
+
   Spell { head: group.head, square: group.members[0].bottleneck, start, lasted: end - start }
 }
 

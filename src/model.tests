@@ -178,6 +178,15 @@ test "every second's jams, and their waiting, are the model's" (seed: u32, is_fa
   }
 }
 
+test "a standoff is listed at a square that its circle wanted" (seed: u32, is_faulty: Bool) {
+  events = random_log(seed, is_faulty)
+  for jam in replay_all(events, (_, _, _) => {}).jams {
+    :standoff(circle) = jam.cause.head else continue
+    world = world_at(events, jam.cause.start + max(jam.cause.lasted - 1us, 0s))
+    expect circle.robots.any(robot => world.wanted(robot) == jam.cause.square)
+  }
+}
+
 test "the double holds are exactly the model's" (seed: u32, is_faulty: Bool) {
   events = random_log(seed, is_faulty)
   var world = World {}, lines = List<Int>()
