@@ -16,9 +16,9 @@ SPEC.md is a brief, and comes with no sample log. These are the choices to confi
   granted one line before its release is still reported as held twice.
 - **Which squares are intersections?** The log has no floor plan, so we count a square that has
   traffic on three or four sides.
-- **Which square should a jam be listed at, if its head blocks several?** The rule below is
-  repeatable, but needn't pick the square with the most waiting, nor one that a standoff's own
-  circle wants. The tables of squares don't depend on it.
+- **Which square should a line be listed at, if its stalled robot blocks several?** The rule below
+  is repeatable, but can pick a square with 1s of waiting over one with 50s. The alternative is the
+  square with the most of the jam's waiting. The tables of squares don't depend on it.
 
 ## Rules that must always hold
 1. A standoff is reported only when all the waits in its circle existed at the same moment.
@@ -44,7 +44,7 @@ SPEC.md is a brief, and comes with no sample log. These are the choices to confi
   stretch wins a tie.
 - A jam's `At` is taken just before that stretch ends. It's the free square at the head, or else the
   square wanted by the first of the robots that wait directly for the stalled robot. For a standoff,
-  the circle's first robot takes the stalled robot's place.
+  it's the square of the circle's first robot that the circle wants.
 - A jam's rescues are those of its waiting robots, and of the stalled robot at its head.
 - If a square is held twice, its waiters wait for the robot that got it last. A circle through such
   a square is marked as in doubt in histories and maps.

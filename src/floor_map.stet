@@ -168,6 +168,6 @@ pub fn draw(floor: Floor, group: Group, words: Wording) -> Text {
   proved require is_jam(floor, group)
 
   labels = label_robots(group)
-  picture = grid(floor, mark_squares(floor, group, labels), group.members[0].bottleneck)
+  picture = grid(floor, mark_squares(floor, group, labels), group.square())
   "{describe_head(floor, group, words)}\n\n{picture}\n{key(floor, labels, words)}"
 }

@@ -196,6 +196,19 @@ pub fn Group.circle_squares(self) -> List<Square> {
   @members.filter(member => in_circle.has(member.robot)).map(member => member.wait.square)
 }
 
+// Where the jam is said to be: a square that's wanted directly at its head.
+pub fn Group.square(self) -> Square {
+  claim if @head is :standoff(circle) {
+    any member in @members {
+      circle.robots.has(member.robot) and member.wait.square == result
+    }
+  }
+
+  :standoff(circle) = @head else return @members[0].bottleneck
+  in_circle = @members.first_where(member => circle.robots.has(member.robot))
+  in_circle?.wait.square else panic("a circle's robots are members")
+}
+
 // Robots that aren't in a group yet, by their obstacles.
 type Queues = Map<Link, List<Robot>>
 

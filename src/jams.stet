@@ -32,7 +32,7 @@ fn spell_of(group: Group, start: Moment, end: Moment) -> Spell {
     }
   }
 
-  Spell { head: group.head, square: group.members[0].bottleneck, start, lasted: end - start }
+  Spell { head: group.head, square: group.square(), start, lasted: end - start }
 }
 
 // A jam is put down to its longest standoff or, if it had none, to the head that it had longest.

@@ -26,7 +26,7 @@ fn front_of(world: World, robots: [Robot]) -> Front {
 
 fn square_at(world: World, robots: [Robot], front: Front) -> Square {
   blocker = match front {
-    :circle(circle) => circle[0]
+    :circle(circle) => return world.wanted(circle[circle.size - 1]) else panic("it's waiting")
     :behind(robot) => robot
     :free(place) => return place
   }
