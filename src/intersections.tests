@@ -77,3 +77,17 @@ test "squares are ranked by their waiting, and then by x and y, as far as the li
   expect rows[3..].map(row => row.cut(' ').0).join(" ")
     == ["(9,0)", "(4,2)", "(5,0)", "(5,1)", "(0,0)"].first_items(top).join(" ")
 }
+
+test "a square that a robot of the circle is rerouted to has been in that standoff, once" {
+  (traffic, _) = observe_all("""
+    0 A grant 0,0
+    0 B grant 1,0
+    0 B grant 0,1
+    1 A request 1,0
+    1 B request 0,0
+    2 A request 0,1
+    3 A request 1,0
+    4 A request 0,1
+    """)
+  expect traffic.standoffs == Map.of_pairs([(square(0), 1), (square(1), 1), (square(0, 1), 1)])
+}
