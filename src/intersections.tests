@@ -1,4 +1,7 @@
-import ./replay { replay_all }
+import ./groups { Head }
+import ./ledger { JamId }
+import ./model { random_log, world_at }
+import ./replay { Replay, moments, replay_all }
 import ./samples { evidence_of, square }
 
 fn observe_all(script: Str) -> (Traffic, Ledger) {
@@ -90,4 +93,26 @@ test "a square that a robot of the circle is rerouted to has been in that stando
     4 A request 0,1
     """)
   expect traffic.standoffs == Map.of_pairs([(square(0), 1), (square(1), 1), (square(0, 1), 1)])
+}
+
+test "each square counts every standoff whose circle wanted it" (seed: u32, is_faulty: Bool) {
+  events = random_log(seed, is_faulty)
+  var traffic = Traffic.new(), replay = Replay.new(events[0].time)
+
+  // A standoff goes by its jam and the time that the jam got that head.
+  var heads = Map<JamId, (Head, Moment)>(), wanted = Set<(JamId, Moment, Square)>()
+  for run in moments(events) {
+    traffic.observe(run, replay.step(run))
+    world = world_at(events, replay.now)
+    for jam, group in replay.current {
+      if heads.get(jam)?.0 != group.head { heads[jam] = (group.head, replay.now) }
+      for member in group.members.filter(member => world.is_in_circle(member.robot)) {
+        wanted.add((jam, heads[jam].1, member.wait.square))
+      }
+    }
+  }
+
+  var expected = Map<Square, Int>()
+  for (_, _, place) in wanted { expected.increment(place) }
+  expect traffic.standoffs == expected
 }
