@@ -3,7 +3,7 @@
 import unicode
 import ./changes { Change }
 import ./events { Event, Robot, Square }
-import ./ledger { Ledger, Waiting }
+import ./ledger { JamId, Ledger, Waiting }
 import ./wording { amount }
 
 const min_intersection_sides = 3
@@ -12,6 +12,7 @@ pub type Traffic {
   last_granted: Map<Robot, Square> = Map(),
   neighbors: Map<Square, List<Square>> = Map(),  // that robots have moved between, or asked to
   standoffs: Map<Square, Int> = Map(),           // how many circles each square has been in
+  counted: Map<JamId, Set<Square>> = Map(),      // the squares of each circle that still stands
 }
 
 pub fn Traffic.new() -> Traffic { Traffic {} }
@@ -30,11 +31,15 @@ pub fn Traffic.observe(edit self, events: [Event], changes: [Change]) {
     }
   }
 
-  for change in changes {
-    group = change.after else continue
-    if group.head is :standoff(_) and change.before?.head != group.head {
-      for square in group.circle_squares() { @standoffs.increment(square) }
-    }
+  for change in changes { @count_standoff(change) }
+}
+
+// A circle can come to want other squares while it stands, if its robots are rerouted.
+fn Traffic.count_standoff(edit self, change: Change) {
+  if change.before?.head != change.after?.head { @counted.swap_remove(change.jam) }
+  group = change.after else return
+  for square in group.circle_squares() {
+    if @counted.get_or_insert(change.jam, Set()).add(square) { @standoffs.increment(square) }
   }
 }
 

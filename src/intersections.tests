@@ -1,5 +1,4 @@
 import ./groups { Head }
-import ./ledger { JamId }
 import ./model { random_log, world_at }
 import ./replay { Replay, moments, replay_all }
 import ./samples { evidence_of, square }
