@@ -115,3 +115,17 @@ test "each square counts every standoff whose circle wanted it" (seed: u32, is_f
   for (_, _, place) in wanted { expected.increment(place) }
   expect traffic.standoffs == expected
 }
+
+test "a robot that gives a square back still comes from the one that it holds" {
+  (traffic, _) = observe_all("""
+    0 A grant 0,1
+    0 B grant 2,1
+    0 C grant 1,0
+    1 C grant 2,0
+    2 C release 2,0
+    3 A request 1,1
+    3 B request 1,1
+    3 C request 1,1
+    """)
+  expect traffic.sides(square(1, 1)) == 3
+}
