@@ -1,3 +1,4 @@
+import random
 import ./groups { Head }
 import ./model { random_log, world_at }
 import ./replay { Replay, moments, replay_all }
@@ -128,4 +129,35 @@ test "a robot that gives a square back still comes from the one that it holds" {
     3 C request 1,1
     """)
   expect traffic.sides(square(1, 1)) == 3
+}
+
+// The robot reserves squares ahead, moves along them and gives some back. A controller may log the
+// release of its last square before the grant of its next.
+test "the sides with traffic are those that a wandering robot crossed or asked to" (seed: u32) {
+  var rng = random.new(seed), path: List<Square> = [square(0)], script = "0 A grant 0,0\n"
+  var crossed = Set<(Square, Square)>()
+  for second in 1..60 {
+    front = path[path.size - 1]
+    (dx, dy) = [(1, 0), (-1, 0), (0, 1), (0, -1)][rng.below(4)]
+    next = square(i32(front.x + dx), i32(front.y + dy))
+    var steps = List<(Text, Square)>()
+    match rng.below(5) {
+      0 if path.size > 1 => steps = [("release", path.remove(0))]
+      1 if path.size > 1 => steps = [("release", path.remove(path.size - 1))]
+      _ if path.has(next) => continue
+      2 => steps = [("request", next)]
+      3 if path.size == 1 => (steps, path) = ([("release", front), ("grant", next)], [next])
+      else => (steps, path) = ([("request", next), ("grant", next)], path + [next])
+    }
+
+    for (event, place) in steps {
+      script.add("{second} A {event} {place.x},{place.y}\n")
+      if event != "release" { crossed.extend([(front, next), (next, front)]) }
+    }
+  }
+
+  (traffic, _) = observe_all(script)
+  var found = Set<(Square, Square)>()
+  for place, others in traffic.neighbors { found.extend(others.map(other => (place, other))) }
+  expect found == crossed
 }
