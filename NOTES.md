@@ -54,6 +54,8 @@ SPEC.md is a brief, and comes with no sample log. These are the choices to confi
 - A quoted cell may run over several lines, but is refused if a comma sets off a time in it, or if
   it has four commas or more and one sets off an event's name. Two stray quotes could otherwise hide
   all the events between them.
+- A request or a grant is traffic from the newest square that its robot holds, if that's next to the
+  one named, or else from the square that it last released, if that is.
 - Squares with equal waiting are ranked by x, and then by y.
 - Lines are sorted by their times to the nanosecond. Everywhere else, the lines of one microsecond
   have the same time. A leap second counts as part of the microsecond before it.

@@ -2,14 +2,37 @@
 // told from other squares by the traffic that runs through them.
 import unicode
 import ./changes { Change }
-import ./events { Event, Robot, Square }
+import ./events { Action, Event, Robot, Square }
 import ./ledger { JamId, Ledger, Waiting }
 import ./wording { amount }
 
 const min_intersection_sides = 3
 
+// The squares that a robot holds, in the order that it got them, and the last that it let go.
+type Trail { held: List<Square> = [], last_left: Square? = none }
+
+fn Trail.follow(edit self, action: Action) {
+  match action {
+    :request(_) => {}
+    :grant(square) => {
+      @held.retain(other => other != square)
+      @held.push(square)
+    }
+    :release(square) => if @held.find(square) is some(at) { @last_left = @held.remove(at) }
+    :rescue(none) => self = Trail {}
+    :rescue(some(set_down)) => self = Trail { held: [set_down] }
+  }
+}
+
+// The square beside `to` that the robot would come from. That's the newest one that it holds,
+// unless the log releases a robot's square before it grants the next.
+fn Trail.way_to(self, to: Square) -> Square? {
+  if @held.last() is some(newest) and newest.distance_to(to) == 1 { return newest }
+  if @last_left?.distance_to(to) == 1 { @last_left } else { none }
+}
+
 pub type Traffic {
-  last_granted: Map<Robot, Square> = Map(),
+  trails: Map<Robot, Trail> = Map(),
   neighbors: Map<Square, List<Square>> = Map(),  // that robots have moved between, or asked to
   standoffs: Map<Square, Int> = Map(),           // how many circles each square has been in
   counted: Map<JamId, Set<Square>> = Map(),      // the squares of each circle that still stands
@@ -19,16 +42,8 @@ pub fn Traffic.new() -> Traffic { Traffic {} }
 
 pub fn Traffic.observe(edit self, events: [Event], changes: [Change]) {
   for event in events {
-    match event.action {
-      :request(square) => @connect(event.robot, square)
-      :grant(square) => {
-        @connect(event.robot, square)
-        @last_granted[event.robot] = square
-      }
-      :release(_) => {}
-      :rescue(some(set_down)) => @last_granted[event.robot] = set_down
-      :rescue(none) => @last_granted.swap_remove(event.robot)
-    }
+    if event.action is :request(square) | :grant(square) { @connect(event.robot, square) }
+    @trails.get_or_insert_by(event.robot, () => Trail {}).follow(event.action)
   }
 
   for change in changes { @count_standoff(change) }
@@ -44,8 +59,7 @@ fn Traffic.count_standoff(edit self, change: Change) {
 }
 
 fn Traffic.connect(edit self, robot: Robot, to: Square) {
-  from = @last_granted.get(robot) else return
-  if from.distance_to(to) != 1 { return }
+  from = @trails.get(robot)?.way_to(to) else return
   @neighbors.get_or_insert(from, []).push_unique(to)
   @neighbors.get_or_insert(to, []).push_unique(from)
 }
