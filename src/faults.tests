@@ -51,3 +51,8 @@ test "a handover doesn't excuse another double hold" {
   expect faults_of("0 A grant 0,0\n1 B grant 0,0\n1 A release 0,0\n2 C grant 0,0\n3 B release 0,0")
     .ends_with("C got it while B held it (since line 3)\n")
 }
+
+test "a handover doesn't excuse a double hold with a third robot" {
+  expect faults_of("0 A grant 0,0\n1 B grant 0,0\n5 C grant 0,0\n5 B release 0,0")
+    .ends_with("C got it while B held it (since line 3)\n")
+}
