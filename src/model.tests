@@ -3,7 +3,7 @@
 import random
 import time
 import ./events { Action, Event, Evidence, Names, Robot, Square }
-import ./faults { list_faults }
+import ./faults { fault_line, list_faults }
 import ./groups { Group }
 import ./history
 import ./ledger { JamId }
@@ -207,6 +207,17 @@ test "the double holds are exactly the model's" (seed: u32, is_faulty: Bool) {
   listing = list_faults(findings, wording_for(events))
   printed = listing.lines().filter(line => line.contains(" got it while "))
   expect printed.map(line => line.cut(',').0.trim_prefix("  line ").to_int() else -1) == lines
+}
+
+test "a double hold is called a handover just if it's over at once" (seed: u32) {
+  events = random_log(seed, true).map(event => Event { ..event, time: event.time.round_down(4s) })
+  findings = replay_all(events, (_, _, _) => {})
+  for fault in findings.faults.filter(fault => fault.flaw is :held_twice(_)) {
+    holds = world_at(events, fault.event.time).holds
+    is_over = holds.all(((robot, place)) => place != fault.square or robot == fault.event.robot)
+    line = fault_line(fault, findings.handovers, wording_for(events))
+    expect line.contains("let go at the same time") == is_over
+  }
 }
 
 test "in a sound log, the order of different robots' lines at one time changes no jam" (seed: u32) {
