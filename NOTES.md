@@ -48,6 +48,8 @@ SPEC.md is a brief, and comes with no sample log. These are the choices to confi
 - A jam's rescues are those of its waiting robots, and of the stalled robot at its head.
 - If a square is held twice, its waiters wait for the robot that got it last. A circle through such
   a square is marked as in doubt in histories and maps.
+- A double hold's line names the newest of the earlier holders. It adds that this robot "let go at
+  the same time" only if no other robot is left on the square after that time's lines.
 - A grant needs no request, so a log can begin by granting each robot the square that it stands on.
   Without those lines, each robot's first release is a fault.
 - A jam that's still there when the log ends is measured up to the log's last time.

@@ -32,6 +32,11 @@ pub fn Floor.is_held_by(self, square: Square, robot: Robot) -> Bool {
   @holds.get(square) is some(holds) and holds.any(hold => hold.robot == robot)
 }
 
+// Whether any other robot holds the square.
+pub fn Floor.is_held_against(self, square: Square, robot: Robot) -> Bool {
+  @holds.get(square) is some(holds) and holds.any(hold => hold.robot != robot)
+}
+
 pub fn Floor.is_disputed(self, square: Square) -> Bool {
   @holds.get(square) is some(holds) and holds.size > 1
 }

@@ -26,7 +26,7 @@ pub type Replay {
 }
 
 // What a whole log comes to. The ledger has no open tabs. `handovers` has the lines of the double
-// holds that the earlier robot ended at the same moment, which may only be lines out of order.
+// holds that every other robot ended at the same moment, which may only be lines out of order.
 pub data Findings { jams: List<Jam>, ledger: Ledger, faults: List<Fault>, handovers: Set<Int> }
 
 // Splits events that are in order of time into the runs that share a time.
@@ -170,7 +170,8 @@ fn Replay.apply(edit self, events: [Event]) {
   }
 
   for fault in @floor.faults[earlier_faults..] {
-    if fault.flaw is :held_twice(hold) and not @floor.is_held_by(fault.square, hold.robot) {
+    if fault.flaw is :held_twice(_)
+        and not @floor.is_held_against(fault.square, fault.event.robot) {
       @handovers.add(fault.event.line)
     }
   }
