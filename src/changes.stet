@@ -204,7 +204,7 @@ pub fn compare(
 
 spec fn share(moved: [Move], jam: JamId) -> Int { moved.count(move => move.other == jam) }
 
-// The other jam that most of these robots came from or went to, if any did.
+// The other jam that most of these robots went to, if any did.
 pub fn main_partner(moved: [Move]) -> JamId? {
   claim (result is none) == every move in moved { move.other is none }
 

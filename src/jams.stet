@@ -15,7 +15,6 @@ pub type Jam {
   pub readonly id: JamId,
   pub readonly start: Moment,
   pub readonly end: Moment,
-  pub readonly broke_from: JamId?,
   pub readonly ending: Ending = :unfinished,
   pub readonly rescues: Int = 0,
   pub readonly peak: Int,          // the most robots that waited at once
@@ -58,7 +57,6 @@ pub fn Jam.new(change: Change, time: Moment) -> Jam {
     id: change.jam,
     start: time,
     end: time,
-    broke_from: main_partner(change.arrivals),
     peak: group.members.size,
     peak_time: time,
     cause: spell_of(group, time, time),

@@ -273,5 +273,15 @@ test "the random logs have standoffs, joins and splits in them" {
   jams = logs.flat_map(events => replay_all(events, (_, _, _) => {}).jams)
   expect jams.count(jam => jam.cause.head is :standoff(_)) > 20
   expect jams.count(jam => jam.ending is :joined(_)) > 20
-  expect jams.count(jam => jam.broke_from is not none) > 20
+
+  var splits = 0
+  for events in logs {
+    _ = replay_all(events, (_, _, changes) => {
+      splits += changes.count(change => {
+        change.before is none and change.arrivals.any(move => move.other is not none)
+      })
+    })
+  }
+
+  expect splits > 20
 }

@@ -84,7 +84,6 @@ data Stretch { front: Front, at: Square, start: Moment, end: Moment }
 
 // Jams go by their positions, which count from 0.
 data Record {
-  broke_from: Int?,
   joined: Int? = none,
   is_over: Bool = false,
   rescues: Int = 0,
@@ -143,7 +142,7 @@ fn records_of(events: [Event]) -> List<Record> {
     }
 
     for jam, crowd in after {
-      if jam == records.size { records.push(Record { broke_from: partner(crowd, before) }) }
+      if jam == records.size { records.push(Record {}) }
       records[jam].extend(crowd, now, times.get(position + 1) else now)
     }
 
@@ -165,7 +164,6 @@ fn check_jam(jam: Jam, record: Record) {
   expect (jam.start, jam.end) == (record.start(), record.end())
   expect (jam.peak_time, jam.peak) == record.peak()
   expect jam.rescues == record.rescues
-  expect jam.broke_from.map(other => Int(other)) == record.broke_from
   match jam.ending {
     :unfinished => expect not record.is_over
     :released => expect record.is_over and record.joined is none

@@ -52,7 +52,7 @@ test "waiting is divided between jams that join and break apart" {
     """)
   expect findings.seconds_by_jam() == [60, 10, 5]
   expect findings.jams.map(jam => jam.ending) == [:unfinished, :joined(JamId(0)), :released]
-  expect findings.jams[2].broke_from == JamId(0) and findings.jams[2].cause.head == :stalled(c)
+  expect findings.jams[2].cause.head == :stalled(c)
   expect findings.jams[0].end == at(50)
 }
 
