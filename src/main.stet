@@ -51,6 +51,11 @@ table Exit    | code: u8 {
 data BadInput { message: Text }
 
 fn read_evidence(log: cli.FileOrDash) -> Evidence {
+  // The run never carries on past a line that the reader refused.
+  claim if succeeds {
+    reading.Reader.add_line never failed and last reading.Reader.finish returned result
+  }
+
   var reader = reading.Reader.new()
   {
     io.reader_or_stdin(log.path()).each_line(line => reader.add_line(line))

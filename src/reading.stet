@@ -128,7 +128,11 @@ pub type Reader {
 
 pub fn Reader.new() -> Reader { Reader { rows: csv.line_reader(',') } }
 
-pub fn Reader.add_line(edit self, line: [u8]) { @accept(@rows.add_line(line)) }
+pub fn Reader.add_line(edit self, line: [u8]) {
+  claim if succeeds { Reader.accept returned _ and Reader.accept never failed }
+
+  @accept(@rows.add_line(line))
+}
 
 fn Reader.accept(edit self, outcome: csv.LineResult) {
   // A row after the header becomes one event, or else stops the run, as does anything that isn't
@@ -157,12 +161,19 @@ fn Reader.add_row(edit self) {
 }
 
 pub fn Reader.finish(take self) -> Evidence {
+  claim if succeeds { Reader.accept returned _ and Reader.accept never failed }
+
+  // Sorting loses no event, and adds none.
   claim if succeeds {
-    every event in (old self).events { result.events.has(event) }
+    (every event in (old self).events { result.events.has(event) })
+      and result.events.size <= (old self).events.size + Reader.add_row.calls.size
   }
 
   claim if succeeds {
-    every i in 1..result.events.size { result.events[i - 1].order() <= result.events[i].order() }
+    every i in 1..result.events.size {
+      (earlier, later) = (result.events[i - 1], result.events[i])
+      (earlier.time, earlier.nanos, earlier.line) <= (later.time, later.nanos, later.line)
+    }
   }
 
   @accept(@rows.end())
