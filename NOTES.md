@@ -9,6 +9,14 @@ SPEC.md is a brief, and comes with no sample log. These are the choices to confi
   cells, refusing them all would be safer.
 - **Can a robot ask for several squares at once?** We assume not: a new request replaces the robot's
   last one. The log has no "cancel", so keeping both would invent standoffs for rerouted robots.
+- **Does a waiting robot repeat its request?** It stays in the same wait, but its history gets a row
+  for each repeat. If robots retry every second, it would be better to leave those out.
+- **Is a second grant to a robot that still holds the square a new hold?** We assume not, and that
+  its request for that square is no wait. So after a lost release, the first robot to share the
+  square is a fault, but the old holder's return is neither a second fault nor part of a standoff.
+  The alternative is to take a newer robot's grant as the end of the old hold.
+- **Can a log be cut off in its last line?** We accept a last line with no line break, as CSV does,
+  so a y of 12 that's cut to 1 is read as 1. The alternative is to refuse such a log.
 - **What does a rescue do?** We assume that a person lifts the robot off the floor, which ends its
   wait and frees all of its squares, and may set it down on another square.
 - **Can the order of lines with the same time be trusted?** We take the careful side twice. A
@@ -46,8 +54,9 @@ SPEC.md is a brief, and comes with no sample log. These are the choices to confi
   square wanted by the first of the robots that wait directly for the stalled robot. For a standoff,
   it's the square of the circle's first robot that the circle wants.
 - A jam's rescues are those of its waiting robots, and of the stalled robot at its head.
-- If a square is held twice, its waiters wait for the robot that got it last. A circle through such
-  a square is marked as in doubt in histories and maps.
+- If a square is held twice, its waiters wait for the robot whose hold began last. A circle through
+  such a square is marked as in doubt in a map, and in a history if that's so as it closes. The
+  report's tables don't mark it.
 - A double hold's line names the newest of the earlier holders. It adds that this robot "let go at
   the same time" only if no other robot is left on the square after that time's lines.
 - A grant needs no request, so a log can begin by granting each robot the square that it stands on.

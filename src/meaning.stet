@@ -1,5 +1,5 @@
 // What a log says, in README.md's words. This is only for claims: it works from the events alone,
-// and shares nothing with the code that replays them.
+// and shares only `Action.square` with the code that replays them.
 import ./events { Event, Robot, Square }
 
 // Whether the robot holds the square after the event, given whether it did before.
