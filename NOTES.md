@@ -50,9 +50,10 @@ SPEC.md is a brief, and comes with no sample log. These are the choices to confi
 - A jam that ever had a circle is listed as a standoff, under its longest circle, with all of its
   waiting. Any other jam is listed under the head that it had for the longest stretch. The earlier
   stretch wins a tie.
-- A jam's `At` is taken just before that stretch ends. It's the free square at the head, or else the
-  square wanted by the first of the robots that wait directly for the stalled robot. For a standoff,
-  it's the square of the circle's first robot that the circle wants.
+- A jam's `At` is taken just before that stretch ends, or at the log's end if it's still going on.
+  It's the free square at the head, or else the square wanted by the first of the robots that wait
+  directly for the stalled robot. For a standoff, it's the square of the circle's first robot that
+  the circle wants.
 - A jam's rescues are those of its waiting robots, and of the stalled robot at its head.
 - If a square is held twice, its waiters wait for the robot whose hold began last. A circle through
   such a square is marked as in doubt in a map, and in a history if that's so as it closes. The

@@ -4,7 +4,7 @@ import random
 import time
 import ./events { Action, Event, Evidence, Names, Robot, Square }
 import ./faults { fault_line, list_faults }
-import ./groups { Group }
+import ./groups { Group, Head }
 import ./history
 import ./ledger { JamId }
 import ./narration { Scene }
@@ -180,9 +180,19 @@ test "every second's jams, and their waiting, are the model's" (seed: u32, is_fa
 
 test "a standoff is listed at a square that its circle wanted" (seed: u32, is_faulty: Bool) {
   events = random_log(seed, is_faulty)
-  for jam in replay_all(events, (_, _, _) => {}).jams {
+  var last_heads = Map<JamId, Head>()
+  findings = replay_all(events, (_, _, changes) => {
+    for change in changes {
+      if change.after is some(group) { last_heads[change.jam] = group.head }
+    }
+  })
+
+  for jam in findings.jams {
     :standoff(circle) = jam.cause.head else continue
-    world = world_at(events, jam.cause.start + max(jam.cause.lasted - 1us, 0s))
+    end = jam.cause.start + jam.cause.lasted
+    outlasts_log =
+      jam.ending is :unfinished and end == jam.end and last_heads[jam.id] == jam.cause.head
+    world = world_at(events, if outlasts_log { end } else { end - 1us })
     expect circle.robots.any(robot => world.wanted(robot) == jam.cause.square)
   }
 }

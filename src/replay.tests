@@ -83,6 +83,11 @@ test "a standoff is at the square of its first robot that its circle wants" {
   expect findings_of("{circle}2 A request 1,1\n3 B rescue").jams[0].cause.square == square(1)
 }
 
+test "a standoff that outlasts the log is at the square that its circle wants by then" {
+  findings = findings_of("0 B grant 1,1\n1 C request 1,0\n1 B request 2,0\n2 C request 1,1")
+  expect findings.jams[0].cause.square == square(1, 1)
+}
+
 test "a jam whose robots scatter joins the jam that got the most of them" {
   findings = findings_of("""
     1 E request 1,0
