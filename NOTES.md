@@ -1,29 +1,10 @@
 # Notes
 
 ## Open questions
-SPEC.md is a brief, and comes with no sample log. These are the choices to confirm.
-
-- **What does a real log look like?** We read CSV with the columns time, event, robot, x and y.
-- **Can a cell have several lines?** We allow it, but refuse one that seems to have an event in it,
-  as the rule below says. A real note that looks like that is refused too. If no log has such
-  cells, refusing them all would be safer.
-- **Can a robot ask for several squares at once?** We assume not: a new request replaces the robot's
-  last one. The log has no "cancel", so keeping both would invent standoffs for rerouted robots.
-- **Does a waiting robot repeat its request?** It stays in the same wait, but its history gets a row
-  for each repeat. If robots retry every second, it would be better to leave those out.
 - **Is a second grant to a robot that still holds the square a new hold?** We assume not, and that
   its request for that square is no wait. So after a lost release, the first robot to share the
   square is a fault, but the old holder's return is neither a second fault nor part of a standoff.
   The alternative is to take a newer robot's grant as the end of the old hold.
-- **Can a log be cut off in its last line?** We accept a last line with no line break, as CSV does,
-  so a y of 12 that's cut to 1 is read as 1. The alternative is to refuse such a log.
-- **What does a rescue do?** We assume that a person lifts the robot off the floor, which ends its
-  wait and frees all of its squares, and may set it down on another square.
-- **Can the order of lines with the same time be trusted?** We take the careful side twice. A
-  standoff counts only if it's still there after all the lines of that time, but a square that's
-  granted one line before its release is still reported as held twice.
-- **Which squares are intersections?** The log has no floor plan, so we count a square that has
-  traffic on three or four sides.
 - **Which square should a line be listed at, if its stalled robot blocks several?** The rule below
   is repeatable, but can pick a square with 1s of waiting over one with 50s. The alternative is the
   square with the most of the jam's waiting. The tables of squares don't depend on it.
@@ -37,6 +18,11 @@ SPEC.md is a brief, and comes with no sample log. These are the choices to confi
 5. A line of the log that can't be understood is never skipped or guessed at.
 
 ## Other rules that a user would notice
+- The log's format, what a rescue does and which squares are intersections are as README.md says.
+- A robot waits for one square at a time. The log has no "cancel", so keeping an earlier request
+  would invent standoffs for rerouted robots.
+- A standoff counts only if it's still there after all the lines of its time. But a square that's
+  granted one line before its release is reported as held twice, even if both have the same time.
 - Where robots break a tie, the *first* robot is the one whose name comes first in the log's lines.
 - Jams are numbered in the order that they begin, and then by their first waiting robots. The
   numbers don't depend on any option.
@@ -47,6 +33,8 @@ SPEC.md is a brief, and comes with no sample log. These are the choices to confi
   or the oldest of those that tie.
 - A rerouted robot is still in the same wait. One that gets its square and asks for the next begins
   a new wait, even at the same time.
+- A request for the square that its robot is already waiting for is part of the same wait. It gets
+  no sentence in a history, and a time with no other sentence gets no row. A reroute is told.
 - A jam that ever had a circle is listed as a standoff, under its longest circle, with all of its
   waiting. Any other jam is listed under the head that it had for the longest stretch. The earlier
   stretch wins a tie.
@@ -66,6 +54,7 @@ SPEC.md is a brief, and comes with no sample log. These are the choices to confi
 - A quoted cell may run over several lines, but is refused if a comma sets off a time in it, or if
   it has four commas or more and one sets off an event's name. Two stray quotes could otherwise hide
   all the events between them.
+- A last line with no line break is read like any other.
 - A request or a grant is traffic from the newest square that its robot holds, if that's next to the
   one named, or else from the square that it last released, if that is.
 - Squares with equal waiting are ranked by x, and then by y.
