@@ -1,5 +1,6 @@
 // These tests run the real main on a simulated machine.
 import server/scenarios { CommandResult, run_command, start_command }
+import ./samples { csv_of }
 
 const one_grant = "time,event,robot,x,y\r\n2027-01-05T08:00:00Z,grant,R1,0,0\r\n"
 
@@ -118,5 +119,186 @@ test "a leap second doesn't make a standoff of waits that never overlapped" with
       2027-07-01T00:00:00.1Z,request,R2,0,0
       """)
     expect run.exit_code == 0 and not run.stdout.contains("Standoffs:")
+  })
+}
+
+// R1's release of (1,1) is lost, and it comes back while R2 is there.
+const hidden_standoff = """
+  0 R1 grant 1,1
+  1 R1 grant 2,1
+  10 R2 grant 1,1
+  20 R2 request 2,1
+  20 R1 request 1,1
+  320 R2 rescue
+  321 R1 grant 1,1
+  """
+
+test "a lost release doesn't hide a standoff" with scenarios {
+  with_tool(() => {
+    expect run_command("report -", input: csv_of(hidden_standoff)) == CommandResult {
+      exit_code: 1,
+      stdout: """
+        Log       7 events from 2 robots
+        Period    2027-01-05T08:00:00Z to 2027-01-05T08:05:21Z
+        Waiting   10m01s in 1 jam
+        Evidence  1 fault, listed below
+
+        Standoffs: 1 jam, 10m01s of waiting
+        Jam  Began     Lasted  Peak  Waiting  At     Circle  Outcome
+          1  08:00:20   5m01s     2   10m01s  (2,1)  R1 R2   released after 1 rescue
+
+        Worst squares elsewhere
+        Square  Sides  Waiting  Share  Standoffs
+        (1,1)       1    5m01s    50%          1
+        (2,1)       1    5m00s    50%          1
+
+        Fault in the evidence: two robots held one square (1 time)
+          line 4, 08:00:10, square (1,1): R2 got it while R1 held it (since line 2)
+
+        """,
+    }
+  })
+}
+
+test "a standoff on a square that's held twice is drawn in doubt" with scenarios {
+  with_tool(() => {
+    expect run_command("map - 08:01:00", input: csv_of(hidden_standoff)) == CommandResult {
+      exit_code: 1,
+      stdout: """
+        Jam 1 at 08:01:00
+        Standoff: R1 -> R2 -> R1 (in doubt: two robots hold (1,1))
+
+             0     1     2     3
+          0  .     .     .     .
+          1  .    [B>]! [A<]   .
+          2  .     .     .     .
+
+          A  R1 waits for (1,1), held by R2 (fault: held twice)
+          B  R2 waits for (2,1), held by R1
+
+        Maps: a letter marks each square that a robot holds, and an arrow points to the
+        square that it waits for. [A] is in the circle, (A) is stalled, ? is wanted but
+        free, o is held by a robot outside the jam, and ! is held twice.
+
+        Fault in the evidence: two robots held one square (1 time)
+          line 4, 08:00:10, square (1,1): R2 got it while R1 held it (since line 2)
+
+        """,
+    }
+  })
+}
+
+// R1's release of (1,1) is lost, and R2 has come and gone by the time that R3 wants it.
+const false_circle = """
+  0 R1 grant 1,1
+  0 R3 grant 1,2
+  1 R1 grant 2,1
+  2 R1 grant 2,2
+  3 R1 release 2,1
+  10 R2 grant 1,1
+  11 R2 grant 0,1
+  12 R2 release 1,1
+  20 R3 request 1,1
+  20 R1 request 1,2
+  22 R3 grant 1,1
+  23 R3 release 1,2
+  23 R1 grant 1,2
+  """
+
+test "a robot that's long gone closes no circle" with scenarios {
+  with_tool(() => {
+    expect run_command("report -", input: csv_of(false_circle)) == CommandResult {
+      exit_code: 1,
+      stdout: """
+        Log       13 events from 3 robots
+        Period    2027-01-05T08:00:00Z to 2027-01-05T08:00:23Z
+        Waiting   5s in 1 jam
+        Evidence  2 faults, listed below
+
+        Waits for a free square: 1 jam, 5s of waiting
+        Jam  Began     Lasted  Peak  Waiting  At     For      Outcome
+          1  08:00:20      3s     2       5s  (1,1)  a grant  released
+
+        Worst intersections
+        Square  Sides  Waiting  Share  Standoffs
+        (1,1)       3       4s    80%          0
+
+        Worst squares elsewhere
+        Square  Sides  Waiting  Share  Standoffs
+        (1,2)       2       1s    20%          0
+
+        Fault in the evidence: two robots held one square (2 times)
+          line 7, 08:00:10, square (1,1): R2 got it while R1 held it (since line 2)
+          line 12, 08:00:22, square (1,1): R3 got it while R1 held it (since line 2)
+
+        """,
+    }
+  })
+}
+
+test "a square with only an overtaken hold is drawn as free" with scenarios {
+  with_tool(() => {
+    expect run_command("map - 08:00:21", input: csv_of(false_circle)) == CommandResult {
+      exit_code: 1,
+      stdout: """
+        Jam 1 at 08:00:21
+        Waiting for (1,1), which nobody holds
+
+             0   1   2   3
+          0  .   .   .   .
+          1  o   ?   .   .
+          2  .   A^  B<  .
+          3  .   .   .   .
+
+          A  R3 waits for (1,1), which nobody holds
+          B  R1 waits for (1,2), held by R3
+
+        Maps: a letter marks each square that a robot holds, and an arrow points to the
+        square that it waits for. [A] is in the circle, (A) is stalled, ? is wanted but
+        free, o is held by a robot outside the jam, and ! is held twice.
+
+        Fault in the evidence: two robots held one square (2 times)
+          line 7, 08:00:10, square (1,1): R2 got it while R1 held it (since line 2)
+          line 12, 08:00:22, square (1,1): R3 got it while R1 held it (since line 2)
+
+        """,
+    }
+  })
+}
+
+test "an older holder that gets its square again blocks it, and that's a fault" with scenarios {
+  with_tool(() => {
+    script = """
+      0 R1 grant 1,1
+      0 R3 grant 2,1
+      10 R2 grant 1,1
+      20 R1 grant 1,1
+      30 R3 request 1,1
+      35 R2 release 1,1
+      40 R1 release 1,1
+      40 R3 grant 1,1
+      """
+    expect run_command("report -", input: csv_of(script)) == CommandResult {
+      exit_code: 1,
+      stdout: """
+        Log       8 events from 3 robots
+        Period    2027-01-05T08:00:00Z to 2027-01-05T08:00:40Z
+        Waiting   10s in 1 jam
+        Evidence  2 faults, listed below
+
+        Lines behind a stalled robot: 1 jam, 10s of waiting
+        Jam  Began     Lasted  Peak  Waiting  At     Behind  Outcome
+          1  08:00:30     10s     1      10s  (1,1)  R1      released
+
+        Worst squares elsewhere
+        Square  Sides  Waiting  Share  Standoffs
+        (1,1)       1      10s   100%          0
+
+        Fault in the evidence: two robots held one square (2 times)
+          line 4, 08:00:10, square (1,1): R2 got it while R1 held it (since line 2)
+          line 5, 08:00:20, square (1,1): R1 got it while R2 held it (since line 4)
+
+        """,
+    }
   })
 }
