@@ -1,7 +1,8 @@
 // The floor at one moment: who holds each square, and which square each robot is waiting for.
 import ./events { Action, Event, Robot, Square }
 import ./meaning {
-  ends_in_double_hold, held_in, holds_after, waiting_count, wanted_after, wanted_in,
+  ends_in_double_hold, gives, held_in, holder_after, holder_in, holds_after, waiting_count,
+  wanted_after, wanted_in,
 }
 
 // `line` is the request that began the wait. It stays the same if the robot is rerouted.
@@ -64,10 +65,14 @@ spec fn lists_double_hold(faults: [Fault], event: Event, square: Square) -> Bool
 }
 
 pub fn Floor.apply(edit self, event: Event) {
-  spec holds_it =
-    event.action.square() is some(square) and (old self).is_held_by(square, event.robot)
+  spec is_holder =
+    event.action.square() is some(square) and (old self).holder(square) == event.robot
   claim every robot: Robot {
-    @wanted(robot) == wanted_after((old self).wanted(robot), holds_it, event, robot)
+    @wanted(robot) == wanted_after((old self).wanted(robot), is_holder, event, robot)
+  }
+
+  claim every square: Square {
+    @holder(square) == holder_after((old self).holder(square), event, square)
   }
 
   claim every robot: Robot {
@@ -82,11 +87,18 @@ pub fn Floor.apply(edit self, event: Event) {
     every square: Square {
       if other != event.robot
           and @is_held_by(square, other)
-          and @is_held_by(square, event.robot)
-          and not (old self).is_held_by(square, event.robot) {
+          and gives(event, square)
+          and not is_holder {
         lists_double_hold(@faults, event, square)
       }
     }
+  }
+
+  // So is the release of a square that the robot neither holds nor wants.
+  claim if event.action is :release(square)
+      and not (old self).is_held_by(square, event.robot)
+      and (old self).wanted(event.robot) != square {
+    @faults == old @faults + [Fault { event, square, flaw: :not_held }]
   }
 
   claim @faults.size >= (old @faults).size and @faults[..(old @faults).size] == old @faults
@@ -98,24 +110,12 @@ pub fn Floor.apply(edit self, event: Event) {
         and @is_held_by(fault.square, other.robot)
         and @is_held_by(fault.square, event.robot)
       :not_held => event.action is :release(_)
-        and not holds_it
+        and not (old self).is_held_by(fault.square, event.robot)
         and (old self).wanted(event.robot) != fault.square
     }
   }
 
-  // Waiters wait for the robot that got a square last, and only the event's own wait changes.
-  claim every square: Square {
-    if @is_held_by(square, event.robot) and not (old self).is_held_by(square, event.robot) {
-      @holder(square) == event.robot
-    }
-  }
-
-  claim every square: Square {
-    if event.action.square() != square and (old self).holder(square) != event.robot {
-      @holder(square) == (old self).holder(square)
-    }
-  }
-
+  // Only the event's own wait changes.
   claim every robot: Robot {
     robot == event.robot or @waits.get(robot) == (old @waits).get(robot)
   }
@@ -156,6 +156,7 @@ pub spec fn Floor.follows(self, log: [Event]) -> Bool {
     and (every robot: Robot {
       every square: Square { @is_held_by(square, robot) == held_in(log, robot, square) }
     })
+    and (every square: Square { @holder(square) == holder_in(log, square) })
     and @waits.size == waiting_count(log)
     and has_every_double_hold(@faults, log)
 }

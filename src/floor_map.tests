@@ -1,5 +1,7 @@
 import ./groups { find_groups }
-import ./samples { evidence_of, floor_of }
+import ./model { random_log, wording_for, world_at }
+import ./replay { replay_all }
+import ./samples { evidence_of, floor_of, square }
 
 fn map_of(script: Str) -> Text {
   floor = floor_of(script)
@@ -64,6 +66,40 @@ test "a standoff's map shows its circle, even if one of its robots holds a squar
 test "a jam can reach the far corners of the floor" {
   drawn = map_of("0 R1 grant -2147483648,-2147483648\n1 R1 request 2147483647,2147483647")
   expect drawn.contains("?\n") and drawn.contains("1 more square off the map")
+}
+
+const signs = ascii_set("[]()<>.?!")
+
+test "a map and its key show each square's holder, and mark it if it's held twice" (seed: u32) {
+  events = random_log(seed, true)
+  words = wording_for(events)
+  _ = replay_all(events, (floor, moment, changes) => {
+    world = world_at(events, moment[0].time)
+    for change in changes {
+      group = change.after else continue
+      [_, picture, listing] =
+        draw(floor, group, words).split_text("\n\n").list() else panic("a map has three parts")
+      var letter_of = Map<Robot, Text>()
+      for line in listing.lines() {
+        [letter, name, ..] = line.words().list() else panic("no robot: {line}")
+        robot = Robot(name.to_int() else panic("no robot: {line}"))
+        letter_of[robot] = letter
+        place = world.wanted(robot) else continue
+        expect line.contains("nobody holds") == (world.holder(place) is none)
+        expect line.contains("held twice") == world.is_held_twice(place)
+      }
+
+      // All of the log's squares are in one row.
+      rows = picture.lines().map(line => line.words().list())
+      for column, x in rows[0] {
+        place = square(i32(x.to_int() else panic("no column: {x}")))
+        mark = rows[2][column + 1]
+        expected = world.holder(place).map(robot => letter_of.get(robot) else "o") else ""
+        expect mark.trim_chars(signs) == expected
+        expect mark.ends_with("!") == world.is_held_twice(place)
+      }
+    }
+  })
 }
 
 expect letters(0) == "A" and letters(25) == "Z" and letters(26) == "AA" and letters(702) == "AAA"

@@ -2,7 +2,13 @@
 // and shares only `Action.square` with the code that replays them.
 import ./events { Event, Robot, Square }
 
-// Whether the robot holds the square after the event, given whether it did before.
+// Whether the event gives its robot the square.
+pub spec fn gives(event: Event, square: Square) -> Bool {
+  event.action == :grant(square) or event.action == :rescue(square)
+}
+
+// Whether the robot holds the square after the event, given whether it did before. This is what
+// counts for faults, so the hold may be overtaken.
 pub spec fn holds_after(held: Bool, event: Event, robot: Robot, square: Square) -> Bool {
   if robot != event.robot { return held }
   match event.action {
@@ -13,11 +19,19 @@ pub spec fn holds_after(held: Bool, event: Event, robot: Robot, square: Square) 
   }
 }
 
-// What the robot waits for after the event. `holds_it` is whether it held the event's square.
-pub spec fn wanted_after(wanted: Square?, holds_it: Bool, event: Event, robot: Robot) -> Square? {
+// The square's holder after the event, given its holder before. That's the robot whose hold isn't
+// overtaken, which is the only one that counts for jams.
+pub spec fn holder_after(holder: Robot?, event: Event, square: Square) -> Robot? {
+  if gives(event, square) { return event.robot }
+  if holder is some(robot) and holds_after(true, event, robot, square) { robot } else { none }
+}
+
+// What the robot waits for after the event. `is_holder` is whether it was the holder of the event's
+// square.
+pub spec fn wanted_after(wanted: Square?, is_holder: Bool, event: Event, robot: Robot) -> Square? {
   if robot != event.robot { return wanted }
   match event.action {
-    :request(square) => if holds_it { none } else { square }
+    :request(square) => if is_holder { none } else { square }
     :grant(square) | :release(square) => if wanted == square { none } else { wanted }
     :rescue(_) => none
   }
@@ -29,20 +43,26 @@ pub spec fn held_in(log: [Event], robot: Robot, square: Square) -> Bool {
   holds_after(held_in(log[..log.size - 1], robot, square), event, robot, square)
 }
 
+// The square's holder at the end of the log.
+pub spec fn holder_in(log: [Event], square: Square) -> Robot? {
+  event = try log.last()
+  holder_after(holder_in(log[..log.size - 1], square), event, square)
+}
+
 // The square that the robot is waiting for at the end of the log.
 pub spec fn wanted_in(log: [Event], robot: Robot) -> Square? {
   event = try log.last()
   earlier = log[..log.size - 1]
-  holds_it = event.action.square() is some(square) and held_in(earlier, robot, square)
-  wanted_after(wanted_in(earlier, robot), holds_it, event, robot)
+  is_holder = event.action.square() is some(square) and holder_in(earlier, square) == robot
+  wanted_after(wanted_in(earlier, robot), is_holder, event, robot)
 }
 
 // The log as far as this time, with all of the events at that time.
 pub spec fn up_to(log: [Event], time: Moment) -> [Event] { log.filter(event => event.time <= time) }
 
-// Whether, at the end of the log, the robot is waiting for a square that the other holds.
+// Whether, at the end of the log, the robot is waiting for a square whose holder is the other.
 pub spec fn waits_for_in(log: [Event], robot: Robot, other: Robot) -> Bool {
-  wanted_in(log, robot) is some(square) and held_in(log, other, square)
+  wanted_in(log, robot) is some(square) and holder_in(log, square) == other
 }
 
 // Whether, at the end of the log, each robot waits for the next, and the last for the first.
@@ -52,11 +72,27 @@ pub spec fn is_circle_in(log: [Event], robots: [Robot]) -> Bool {
     and every i in 1..robots.size { waits_for_in(log, robots[i - 1], robots[i]) }
 }
 
-// Whether the log's last event makes its robot share the square with another.
+// Nobody waits for a robot at a square that another has been given since it last got that square.
+pub proof fn overtaken_hold_blocks_nobody(log: [Event], robot: Robot, square: Square, at: Int) {
+  require 0 <= at < log.size and gives(log[at], square) and log[at].robot != robot
+  require every i in at..log.size { not (log[i].robot == robot and gives(log[i], square)) }
+  claim every waiter: Robot {
+    if wanted_in(log, waiter) == square { not waits_for_in(log, waiter, robot) }
+  }
+
+  claim holder_in(log, square) != robot
+
+  if at < log.size - 1 {
+    overtaken_hold_blocks_nobody(log[..log.size - 1], robot, square, at)
+  }
+}
+
+// Whether the log's last event gives its robot a new hold on a square that another holds.
 pub spec fn ends_in_double_hold(log: [Event], square: Square) -> Bool {
   event = log.last() else return false
-  held_in(log, event.robot, square)
-    and not held_in(log[..log.size - 1], event.robot, square)
+  earlier = log[..log.size - 1]
+  gives(event, square)
+    and (not held_in(earlier, event.robot, square) or holder_in(earlier, square) != event.robot)
     and any other: Robot { other != event.robot and held_in(log, other, square) }
 }
 

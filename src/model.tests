@@ -15,18 +15,22 @@ import ./wording { Wording }
 const robot_count = 6
 const square_count = 8
 
-pub data World { holds: List<(Robot, Square)> = [], wants: List<(Robot, Square)> = [] }
+pub data World {
+  holds: List<(Robot, Square)> = [],
+  overtaken: List<(Robot, Square)> = [],  // some of `holds`
+  wants: List<(Robot, Square)> = [],
+}
 
 pub fn World.apply(edit self, event: Event) {
   robot = event.robot
   match event.action {
     :request(place) => {
       @wants.retain(want => want.0 != robot)
-      if not @holds.has((robot, place)) { @wants.push((robot, place)) }
+      if @holder(place) != robot { @wants.push((robot, place)) }
     }
     :grant(place) => {
       @wants.retain(want => want != (robot, place))
-      @holds.push_unique((robot, place))
+      @give(robot, place)
     }
     :release(place) => {
       @wants.retain(want => want != (robot, place))
@@ -35,16 +39,30 @@ pub fn World.apply(edit self, event: Event) {
     :rescue(set_down) => {
       @wants.retain(want => want.0 != robot)
       @holds.retain(hold => hold.0 != robot)
-      if set_down is some(place) { @holds.push((robot, place)) }
+      if set_down is some(place) { @give(robot, place) }
     }
   }
+
+  @overtaken = @overtaken.filter(hold => @holds.has(hold))
+}
+
+fn World.give(edit self, robot: Robot, place: Square) {
+  @holds.push_unique((robot, place))
+  @overtaken.extend(@holds.filter(hold => hold.1 == place and not @overtaken.has(hold)))
+  @overtaken.retain(hold => hold != (robot, place))
 }
 
 pub fn World.wanted(self, robot: Robot) -> Square? {
   @wants.first_where(want => want.0 == robot)?.1
 }
 
-pub fn World.holder(self, place: Square) -> Robot? { @holds.last_where(hold => hold.1 == place)?.0 }
+pub fn World.holder(self, place: Square) -> Robot? {
+  @holds.first_where(hold => hold.1 == place and not @overtaken.has(hold))?.0
+}
+
+pub fn World.is_held_twice(self, place: Square) -> Bool {
+  @holds.count(hold => hold.1 == place) > 1
+}
 
 // The robots that this one waits for, directly or not, nearest first.
 pub fn World.ahead_of(self, start: Robot) -> List<Robot> {
@@ -202,10 +220,13 @@ test "the double holds are exactly the model's" (seed: u32, is_faulty: Bool) {
   var world = World {}, lines = List<Int>()
   for event in events {
     had = world.holds.filter(hold => hold.0 != event.robot or event.action is not :rescue(_))
+    is_back = event.action is :grant(place) and world.overtaken.has((event.robot, place))
     world.apply(event)
     is_shared =
       world.holds.any(hold => { not had.has(hold) and had.any(other => other.1 == hold.1) })
-    if is_shared { lines.push(event.line) }
+    is_shared_again =
+      is_back and had.any(hold => hold.0 != event.robot and hold.1 == event.action.square())
+    if is_shared or is_shared_again { lines.push(event.line) }
   }
 
   findings = replay_all(events, (_, _, _) => {})
@@ -217,6 +238,36 @@ test "the double holds are exactly the model's" (seed: u32, is_faulty: Bool) {
   listing = list_faults(findings, wording_for(events))
   printed = listing.lines().filter(line => line.contains(" got it while "))
   expect printed.map(line => line.cut(',').0.trim_prefix("  line ").to_int() else -1) == lines
+}
+
+// This takes no account of overtaking, which mustn't change which releases are faults.
+test "a release is a fault just if its robot had nothing to give up" (seed: u32) {
+  events = random_log(seed, true).flat_map(event => {
+    again = Event { ..event, line: event.line + 1000 }
+    if event.action is :release(_) and event.line % 2 == 0 { [event, again] } else { [event] }
+  })
+
+  var got = Set<(Robot, Square)>(), asked = Map<Robot, Square>(), lines = List<Int>()
+  for event in events {
+    robot = event.robot
+    match event.action {
+      :request(place) => asked[robot] = place
+      :grant(place) => got.add((robot, place))
+      :release(place) => {
+        if not got.has((robot, place)) and asked.get(robot) != place { lines.push(event.line) }
+        got.swap_remove((robot, place))
+        if asked.get(robot) == place { asked.swap_remove(robot) }
+      }
+      :rescue(set_down) => {
+        got.retain(hold => hold.0 != robot)
+        asked.swap_remove(robot)
+        if set_down is some(place) { got.add((robot, place)) }
+      }
+    }
+  }
+
+  faults = replay_all(events, (_, _, _) => {}).faults
+  expect faults.filter(fault => fault.flaw is :not_held).map(fault => fault.event.line) == lines
 }
 
 test "a double hold is called a handover just if it's over at once" (seed: u32) {

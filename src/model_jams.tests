@@ -281,7 +281,7 @@ fn Crowd.caption(self, world: World) -> Text {
   match @front {
     :circle(robots) => {
       wanted = robots.filter_map(robot => world.wanted(robot))
-      is_in_doubt = wanted.any(place => world.holds.count(hold => hold.1 == place) > 1)
+      is_in_doubt = wanted.any(place => world.is_held_twice(place))
       circle = names(robots + [robots[0]]).join(" -> ")
       "Standoff: {circle}{if is_in_doubt { " (in doubt" } else { "\n" }}"
     }

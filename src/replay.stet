@@ -12,7 +12,7 @@ import ./groups {
 }
 import ./jams { Jam }
 import ./ledger { JamId, Ledger, Tab }
-import ./meaning { held_in, is_circle_in, up_to, waiting_count, waiting_micros, wanted_in }
+import ./meaning { holder_in, is_circle_in, up_to, waiting_count, waiting_micros, wanted_in }
 
 pub type Replay {
   pub readonly floor: Floor,
@@ -61,7 +61,7 @@ pub spec fn was_true(log: [Event], head: Head, time: Moment) -> Bool {
   match head {
     :standoff(circle) => is_circle_in(then, circle.robots)
     :stalled(robot) => wanted_in(then, robot) is none
-    :free(square) => every robot: Robot { not held_in(then, robot, square) }
+    :free(square) => holder_in(then, square) is none
   }
 }
 
