@@ -1,10 +1,6 @@
 # Notes
 
 ## Open questions
-- **Is a second grant to a robot that still holds the square a new hold?** We assume not, and that
-  its request for that square is no wait. So after a lost release, the first robot to share the
-  square is a fault, but the old holder's return is neither a second fault nor part of a standoff.
-  The alternative is to take a newer robot's grant as the end of the old hold.
 - **Which square should a line be listed at, if its stalled robot blocks several?** The rule below
   is repeatable, but can pick a square with 1s of waiting over one with 50s. The alternative is the
   square with the most of the jam's waiting. The tables of squares don't depend on it.
@@ -16,6 +12,9 @@
 4. Robots are in the same jam exactly when their waits link them, and a jam with a circle in it is
    never passed off as a line behind a stalled robot.
 5. A line of the log that can't be understood is never skipped or guessed at.
+6. No standoff or line rests on an overtaken hold, and each second that the older holder waits is in
+   exactly one jam.
+7. Overtaking never excuses a fault: a line that would be one if no hold were ever overtaken is one.
 
 ## Other rules that a user would notice
 - The log's format, what a rescue does and which squares are intersections are as README.md says.
@@ -43,9 +42,13 @@
   directly for the stalled robot. For a standoff, it's the square of the circle's first robot that
   the circle wants.
 - A jam's rescues are those of its waiting robots, and of the stalled robot at its head.
-- If a square is held twice, its waiters wait for the robot whose hold began last. A circle through
-  such a square is marked as in doubt in a map, and in a history if that's so as it closes. The
-  report's tables don't mark it.
+- A second grant to a robot whose hold isn't overtaken changes nothing.
+- If two robots get one square at the same time, the hold on the earlier line is overtaken.
+- If the older holder is waiting for its square, one release ends both the wait and the hold.
+- Maps draw an overtaken hold as neither a letter nor `o`. It does count toward a square's being
+  held twice, which is marked by `!` and "held twice", even if all of its holds are overtaken.
+- A circle through a square that's held twice is marked as in doubt in a map, and in a history if
+  that's so as it closes. The report's tables don't mark it.
 - A double hold's line names the newest of the earlier holders. It adds that this robot "let go at
   the same time" only if no other robot is left on the square after that time's lines.
 - A grant needs no request, so a log can begin by granting each robot the square that it stands on.
@@ -56,7 +59,8 @@
   all the events between them.
 - A last line with no line break is read like any other.
 - A request or a grant is traffic from the newest square that its robot holds, if that's next to the
-  one named, or else from the square that it last released, if that is.
+  one named, or else from the square that it last released, if that is. An overtaken hold
+  counts here.
 - Squares with equal waiting are ranked by x, and then by y.
 - Lines are sorted by their times to the nanosecond. Everywhere else, the lines of one microsecond
   have the same time. A leap second counts as part of the microsecond before it.

@@ -18,40 +18,39 @@ pub type Flaw =
 // Something in the log that can't have happened.
 pub data Fault { event: Event, square: Square, flaw: Flaw }
 
+// When a robot gets a square that another holds, the older hold is overtaken. The likeliest cause
+// is a lost release, and then its robot is long gone. So it counts for faults, but not for jams.
 pub type Floor {
   pub readonly waits: Map<Robot, Wait>,
-  pub readonly holds: Map<Square, List<Hold>>,  // oldest first, and more than one is a fault
+  pub readonly holds: Map<Square, Hold>,  // those that aren't overtaken
+  overtaken: Map<Square, List<Hold>>,     // oldest first
   pub readonly faults: List<Fault>,
 }
 
-pub fn Floor.new() -> Floor { Floor { waits: Map(), holds: Map(), faults: [] } }
+pub fn Floor.new() -> Floor {
+  Floor { waits: Map(), holds: Map(), overtaken: Map(), faults: [] }
+}
 
 // The square that the robot has asked for and hasn't been given.
 pub fn Floor.wanted(self, robot: Robot) -> Square? { @waits.get(robot)?.square }
 
+// The robot that the square's waiters wait for.
+pub fn Floor.holder(self, square: Square) -> Robot? { @holds.get(square)?.robot }
+
+// This and the next two count overtaken holds.
 pub fn Floor.is_held_by(self, square: Square, robot: Robot) -> Bool {
-  @holds.get(square) is some(holds) and holds.any(hold => hold.robot == robot)
+  @holder(square) == robot
+    or (@overtaken.get(square) is some(holds) and holds.any(hold => hold.robot == robot))
 }
 
 // Whether any other robot holds the square.
 pub fn Floor.is_held_against(self, square: Square, robot: Robot) -> Bool {
-  @holds.get(square) is some(holds) and holds.any(hold => hold.robot != robot)
+  (@holder(square) is some(holder) and holder != robot)
+    or (@overtaken.get(square) is some(holds) and holds.any(hold => hold.robot != robot))
 }
 
 pub fn Floor.is_disputed(self, square: Square) -> Bool {
-  @holds.get(square) is some(holds) and holds.size > 1
-}
-
-// If a square is held twice, this is the robot that got it last. The likeliest cause is a lost
-// release, and then the earlier robot is long gone.
-pub fn Floor.holder(self, square: Square) -> Robot? {
-  claim if result is some(robot) { @is_held_by(square, robot) }
-  claim if result is none {
-    every robot: Robot { not @is_held_by(square, robot) }
-  }
-
-  holds = try @holds.get(square)
-  holds.last()?.robot
+  @overtaken.get(square) is some(holds) and (holds.size > 1 or @holds.has(square))
 }
 
 // The robot that this one is waiting for.
@@ -162,7 +161,7 @@ pub spec fn Floor.follows(self, log: [Event]) -> Bool {
 }
 
 fn Floor.request(edit self, event: Event, square: Square) {
-  if @is_held_by(square, event.robot) {
+  if @holder(square) == event.robot {
     @waits.swap_remove(event.robot)
   } else {
     line = @waits.get(event.robot)?.line else event.line
@@ -172,14 +171,16 @@ fn Floor.request(edit self, event: Event, square: Square) {
 
 fn Floor.grant(edit self, event: Event, square: Square) {
   if @wanted(event.robot) == square { @waits.swap_remove(event.robot) }
-  if @is_held_by(square, event.robot) { return }
+  if @holder(square) == event.robot { return }
 
-  edit holds = @holds.get_or_insert(square, [])
-  if holds.last() is some(other) {
-    @faults.push(Fault { event, square, flaw: :held_twice(other) })
+  @vacate(square, event.robot)  // The new hold takes the place of any that was overtaken.
+  if @holds.put(square, Hold { robot: event.robot, line: event.line }) is some(older) {
+    @overtaken.get_or_insert(square, []).push(older)
   }
 
-  holds.push(Hold { robot: event.robot, line: event.line })
+  if @overtaken.get(square)?.last() is some(other) {
+    @faults.push(Fault { event, square, flaw: :held_twice(other) })
+  }
 }
 
 // Releasing a square that was only asked for withdraws the request.
@@ -194,7 +195,7 @@ fn Floor.release(edit self, event: Event, square: Square) {
 }
 
 fn Floor.vacate(edit self, square: Square, robot: Robot) {
-  claim identical(self, Floor { ..old self, holds: @holds })
+  claim identical(self, Floor { ..old self, holds: @holds, overtaken: @overtaken })
   claim every other: Robot {
     every place: Square {
       @is_held_by(place, other)
@@ -203,16 +204,22 @@ fn Floor.vacate(edit self, square: Square, robot: Robot) {
   }
 
   claim every place: Square {
-    (old self).holder(place) == robot or @holder(place) == (old self).holder(place)
+    @holder(place)
+      == if place == square and (old self).holder(place) == robot {
+        none
+      } else {
+        (old self).holder(place)
+      }
   }
 
-  edit holds = @holds.get(square) else return
+  if @holder(square) == robot { @holds.swap_remove(square) }
+  edit holds = @overtaken.get(square) else return
   holds.retain(hold => hold.robot != robot)
-  if holds.is_empty() { @holds.swap_remove(square) }
+  if holds.is_empty() { @overtaken.swap_remove(square) }
 }
 
 fn Floor.vacate_all(edit self, robot: Robot) {
-  claim identical(self, Floor { ..old self, holds: @holds })
+  claim identical(self, Floor { ..old self, holds: @holds, overtaken: @overtaken })
   claim every other: Robot {
     every place: Square {
       @is_held_by(place, other) == ((old self).is_held_by(place, other) and other != robot)
@@ -220,10 +227,11 @@ fn Floor.vacate_all(edit self, robot: Robot) {
   }
 
   claim every place: Square {
-    (old self).holder(place) == robot or @holder(place) == (old self).holder(place)
+    @holder(place)
+      == if (old self).holder(place) == robot { none } else { (old self).holder(place) }
   }
 
-  squares = @holds.keys()
+  squares = @holds.keys() + @overtaken.keys()
   for at, square in squares {
     invariant every other: Robot {
       every place: Square {
@@ -231,6 +239,11 @@ fn Floor.vacate_all(edit self, robot: Robot) {
           == ((old self).is_held_by(place, other)
             and (other != robot or not squares[..at].has(place)))
       }
+    }
+
+    invariant every place: Square {
+      @holder(place) == (old self).holder(place)
+        or (@holder(place) is none and (old self).holder(place) == robot)
     }
 
     @vacate(square, robot)

@@ -56,3 +56,40 @@ test "a release with no grant is a fault, and leaves the real holder alone" {
   expect floor.faults.map(fault => fault.flaw) == [:not_held]
   expect floor.holder(square(0)) == a
 }
+
+const a_overtaken = "0 A grant 0,0\n1 B grant 0,0\n"
+
+fn Floor.flaws(self) -> List<(Int, Flaw)> { @faults.map(fault => (fault.event.line, fault.flaw)) }
+
+test "an overtaken hold blocks nobody once the newer robot leaves, but is still a hold" {
+  leaves = each("release 0,0", "rescue", "rescue 5,0")
+  script = "{a_overtaken}2 B {leaves}\n3 C request 0,0\n"
+  expect floor_of(script).blocker(c) is none
+  expect floor_of("{script}4 C grant 0,0").flaws()[1..]
+    == [(6, :held_twice(Hold { robot: a, line: 2 }))]
+}
+
+test "the older holder waits for its square, and a release ends both its wait and its hold" {
+  expect floor_of("{a_overtaken}2 A request 0,0").blocker(a) == b
+
+  floor = floor_of("{a_overtaken}2 A request 0,0\n3 A release 0,0\n4 A release 0,0")
+  expect floor.wanted(a) is none and floor.holder(square(0)) == b
+  expect floor.flaws()[1..] == [(6, :not_held)]
+}
+
+test "the older holder's return is a new hold, and no fault if it has the square to itself" {
+  floor = floor_of("{a_overtaken}2 B release 0,0\n3 A grant 0,0\n4 C grant 0,0")
+  expect floor.flaws()[1..] == [(6, :held_twice(Hold { robot: a, line: 5 }))]
+}
+
+test "a second grant to the newer robot changes nothing" {
+  expect floor_of("{a_overtaken}2 B grant 0,0") == floor_of(a_overtaken)
+}
+
+test "a rescue ends an overtaken hold" {
+  expect floor_of("{a_overtaken}2 B release 0,0\n3 A rescue\n4 C grant 0,0").faults.size == 1
+}
+
+test "a hold is overtaken even by one that's over at the same time" {
+  expect floor_of("1 B grant 0,0\n1 A grant 0,0\n1 A rescue").holder(square(0)) is none
+}

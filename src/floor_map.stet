@@ -52,9 +52,8 @@ fn arrow(from: Square, to: Square) -> Str {
 // What's drawn on each square that the jam's robots hold or want.
 fn mark_squares(floor: Floor, group: Group, labels: Map<Robot, Text>) -> Map<Square, Text> {
   var held = Map<Robot, List<Square>>(), marks = Map<Square, Text>()
-  for square, holds in floor.holds {
-    holder = holds[holds.size - 1].robot
-    if labels.has(holder) { held.get_or_insert(holder, []).push(square) }
+  for square, hold in floor.holds {
+    if labels.has(hold.robot) { held.get_or_insert(hold.robot, []).push(square) }
   }
 
   in_circle = if group.head is :standoff(circle) { Set.of(circle.robots) } else { Set<Robot>() }

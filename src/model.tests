@@ -281,9 +281,18 @@ test "a double hold is called a handover just if it's over at once" (seed: u32) 
   }
 }
 
+// If two robots get one square, the order of their lines says whose hold is overtaken.
+fn is_contested(run: [Event]) -> Bool {
+  grants = run.filter(event => event.action is :grant(_))
+  grants.any(one => grants.any(other => one.action == other.action and one.robot != other.robot))
+}
+
 test "in a sound log, the order of different robots' lines at one time changes no jam" (seed: u32) {
   events = random_log(seed, false)
-  reordered = events.sorted_by(event => (event.time, -Int(event.robot)))
+  reordered = moments(events).flat_map(run => {
+    if is_contested(run) { copy run } else { run.sorted_by(event => -Int(event.robot)) }
+  })
+
   one = replay_all(events, (_, _, _) => {})
   other = replay_all(reordered, (_, _, _) => {})
   expect one.jams == other.jams and one.ledger.by_jam == other.ledger.by_jam

@@ -83,8 +83,8 @@ fn Scene.events_told(self, change: Change) -> List<Text> {
 pub fn describe_wait(floor: Floor, robot: Robot, words: Wording) -> Text {
   square = floor.wanted(robot) else panic("the robot is waiting")
   wait = "{words.robot(robot)} waits for {square}"
-  holder = floor.holder(square) else return "{wait}, which nobody holds"
   doubt = if floor.is_disputed(square) { " (fault: held twice)" } else { "" }
+  holder = floor.holder(square) else return "{wait}, which nobody holds{doubt}"
   "{wait}, held by {words.robot(holder)}{doubt}"
 }
 

@@ -62,3 +62,11 @@ test "a standoff that rests on a square that's held twice says so" {
     ],
   ]
 }
+
+test "a square with only overtaken holds is free, and is still marked if it has two" {
+  overtaken = "1 B grant 0,0\n1 C grant 0,0\n1 C release 0,0\n"
+  expect last_told("{overtaken}2 D request 0,0")
+    == [["D waits for (0,0), which nobody holds (fault: held twice) [line 9]"]]
+  expect last_told("{overtaken}2 A release 0,0\n2 D request 0,0")
+    == [["D waits for (0,0), which nobody holds [line 10]"]]
+}
