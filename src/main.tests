@@ -302,3 +302,80 @@ test "an older holder that gets its square again blocks it, and that's a fault" 
     }
   })
 }
+
+test "a line is listed at its worst square, in a log with no final line break" with scenarios {
+  with_tool(() => {
+    script = """
+      0 R8 grant 5,5
+      0 R8 grant 6,5
+      0 R1 grant 7,5
+      0 R2 grant 4,5
+      10 R2 request 5,5
+      59 R1 request 6,5
+      60 R8 rescue
+      60 R1 grant 6,5
+      60 R2 grant 5,5
+      """
+    expect run_command("report -", input: csv_of(script).trim_end()) == CommandResult {
+      stdout: """
+        Log       9 events from 3 robots
+        Period    2027-01-05T08:00:00Z to 2027-01-05T08:01:00Z
+        Waiting   51s in 1 jam
+        Evidence  no faults
+
+        Lines behind a stalled robot: 1 jam, 51s of waiting
+        Jam  Began     Lasted  Peak  Waiting  At     Behind  Outcome
+          1  08:00:10     50s     2      51s  (5,5)  R8      released after 1 rescue
+
+        Worst squares elsewhere
+        Square  Sides  Waiting  Share  Standoffs
+        (5,5)       2      50s    98%          0
+        (6,5)       2       1s     2%          0
+
+        """,
+    }
+  })
+}
+
+test "a line's worst square counts everyone in line, and the lower x wins a tie" with scenarios {
+  with_tool(() => {
+    script = """
+      0 R8 grant 5,5
+      0 R8 grant 6,5
+      0 R1 grant 4,5
+      0 R2 grant 7,5
+      0 R3 grant 8,5
+      0 R9 grant 5,9
+      0 R9 grant 6,9
+      0 R4 grant 7,9
+      0 R5 grant 4,9
+      10 R1 request 5,5
+      15 R2 request 6,5
+      15 R3 request 7,5
+      20 R4 request 6,9
+      20 R5 request 5,9
+      30 R6 grant 0,0
+      """
+    expect run_command("report -", input: csv_of(script)) == CommandResult {
+      stdout: """
+        Log       15 events from 8 robots
+        Period    2027-01-05T08:00:00Z to 2027-01-05T08:00:30Z
+        Waiting   1m10s in 2 jams
+        Evidence  no faults
+
+        Lines behind a stalled robot: 2 jams, 1m10s of waiting
+        Jam  Began     Lasted  Peak  Waiting  At     Behind  Outcome
+          1  08:00:10     20s     3      50s  (6,5)  R8      unreleased
+          2  08:00:20     10s     2      20s  (5,9)  R9      unreleased
+
+        Worst squares elsewhere
+        Square  Sides  Waiting  Share  Standoffs
+        (6,5)       2      30s    43%          0
+        (5,5)       2      20s    29%          0
+        (5,9)       2      10s    14%          0
+        (6,9)       2      10s    14%          0
+
+        """,
+    }
+  })
+}
