@@ -13,7 +13,7 @@ import ./wording { amount, series, span }
 type Front = circle(List<Robot>) | behind(Robot) | free(Square)
 
 // The robots of one jam at one moment, in order. A wait goes by the line that began it.
-data Crowd { robots: List<Robot>, waits: List<Int>, front: Front, at: Square }
+data Crowd { robots: List<Robot>, waits: List<Int>, front: Front, squares: List<Square> }
 
 fn front_of(world: World, robots: [Robot]) -> Front {
   if robots.first_where(robot => world.is_in_circle(robot)) is some(first) {
@@ -24,15 +24,13 @@ fn front_of(world: World, robots: [Robot]) -> Front {
   if world.wanted(last) is some(place) { :free(place) } else { :behind(last) }
 }
 
-fn square_at(world: World, robots: [Robot], front: Front) -> Square {
-  blocker = match front {
-    :circle(circle) => return world.wanted(circle[circle.size - 1]) else panic("it's waiting")
-    :behind(robot) => robot
-    :free(place) => return place
+// The squares that the jam could be said to be at. A line has one for each of its robots.
+fn squares_at(world: World, robots: [Robot], front: Front) -> List<Square> {
+  match front {
+    :circle(circle) => [world.wanted(circle[circle.size - 1]) else panic("it's waiting")]
+    :behind(_) => robots.map(robot => world.bottleneck(robot))
+    :free(place) => [place]
   }
-
-  wanted = robots.filter_map(robot => world.wanted(robot))
-  wanted.first_where(place => world.holder(place) == blocker) else panic("someone is behind it")
 }
 
 fn crowds_of(world: World, began: Map<Robot, Int>) -> List<Crowd> {
@@ -42,7 +40,7 @@ fn crowds_of(world: World, began: Map<Robot, Int>) -> List<Crowd> {
     if robots[0] != first { return none }
     front = front_of(world, robots)
     waits = robots.map(robot => began[robot])
-    Crowd { robots, waits, front, at: square_at(world, robots, front) }
+    Crowd { robots, waits, front, squares: squares_at(world, robots, front) }
   })
 }
 
@@ -80,7 +78,18 @@ fn number(before: Map<Int, Crowd>, crowds: [Crowd], jam_count: Int) -> Map<Int, 
   after
 }
 
-data Stretch { front: Front, at: Square, start: Moment, end: Moment }
+// `waited` has an entry for each of the crowd's squares at each moment, with the time until the
+// next.
+data Stretch { front: Front, start: Moment, end: Moment, waited: List<(Square, Duration)> }
+
+fn Stretch.at(self) -> Square {
+  if @front is not :behind(_) { return @waited[@waited.size - 1].0 }
+  ranked = @waited.map(((place, _)) => place).sorted_by(place => {
+    (-@waited.filter(entry => entry.0 == place).sum(entry => entry.1.micros()), place.x, place.y)
+  })
+
+  ranked[0]
+}
 
 // Jams go by their positions, which count from 0.
 data Record {
@@ -111,8 +120,13 @@ fn Record.cause(self) -> Stretch {
 
 // The jam is this crowd from `now` until `next`.
 fn Record.extend(edit self, crowd: Crowd, now: Moment, next: Moment) {
-  start = if @stretches.last()?.front == crowd.front { @stretches.pop()?.start } else { none }
-  @stretches.push(Stretch { front: crowd.front, at: crowd.at, start: start else now, end: next })
+  if @stretches.last()?.front != crowd.front {
+    @stretches.push(Stretch { front: crowd.front, start: now, end: now, waited: [] })
+  }
+
+  edit stretch = @stretches[@stretches.size - 1]
+  stretch.end = next
+  stretch.waited.extend(crowd.squares.map(place => (place, next - now)))
   @crowds.push((now, crowd))
   @waiting += (next - now) * crowd.robots.size
 }
@@ -170,12 +184,9 @@ fn check_jam(jam: Jam, record: Record) {
     :joined(other) => expect record.joined == Int(other)
   }
 
-  expect record.cause() == Stretch {
-    front: as_front(jam.cause.head),
-    at: jam.cause.square,
-    start: jam.cause.start,
-    end: jam.cause.start + jam.cause.lasted,
-  }
+  cause = record.cause()
+  expect (as_front(jam.cause.head), jam.cause.square) == (cause.front, cause.at())
+  expect (jam.cause.start, jam.cause.start + jam.cause.lasted) == (cause.start, cause.end)
 }
 
 test "each jam's number, head, square, rescues and outcome are the model's" (
@@ -243,7 +254,9 @@ test "the report has each jam once, in the model's table and with its figures" (
     (title, head) = jam.cause().front.listing()
     period = "{words.time(jam.start())} {span(jam.end() - jam.start())}"
     size = "{jam.peak().1} {amount(jam.waiting.micros())}"
-    expected.push("{title}: {position + 1} {period} {size} {jam.cause().at} {head} {jam.outcome()}")
+    expected.push(
+      "{title}: {position + 1} {period} {size} {jam.cause().at()} {head} {jam.outcome()}"
+    )
   }
 
   expect printed.sorted() == expected.sorted()
@@ -269,7 +282,7 @@ test "each history is headed with the model's jam" (seed: u32, is_faulty: Bool) 
     lasted = span(jam.end() - jam.start())
     period = "{words.time(jam.start())} to {words.time(jam.end())} ({lasted})"
     size = "up to {jam.peak().1.with_noun("robot")}, {amount(jam.waiting.micros())} of waiting"
-    title = "Jam {position + 1}: {cause} at {jam.cause().at}"
+    title = "Jam {position + 1}: {cause} at {jam.cause().at()}"
     expected.push("{title}\n{period}, {size}, {jam.outcome()}")
   }
 
