@@ -1,9 +1,7 @@
 # Notes
 
 ## Open questions
-- **Which square should a line be listed at, if its stalled robot blocks several?** The rule below
-  is repeatable, but can pick a square with 1s of waiting over one with 50s. The alternative is the
-  square with the most of the jam's waiting. The tables of squares don't depend on it.
+None.
 
 ## Rules that must always hold
 1. A standoff is reported only when all the waits in its circle existed at the same moment.
@@ -37,10 +35,12 @@
 - A jam that ever had a circle is listed as a standoff, under its longest circle, with all of its
   waiting. Any other jam is listed under the head that it had for the longest stretch. The earlier
   stretch wins a tie.
-- A jam's `At` is taken just before that stretch ends, or at the log's end if it's still going on.
-  It's the free square at the head, or else the square wanted by the first of the robots that wait
-  directly for the stalled robot. For a standoff, it's the square of the circle's first robot that
-  the circle wants.
+- A line's `At` is the stalled robot's square with the most of the jam's waiting in that stretch,
+  counting everyone in line. Only squares that were wanted in the stretch count. A tie goes to the
+  lower x, and then the lower y.
+- Any other jam's `At` is taken just before that stretch ends, or at the log's end if it's still
+  going on. It's the free square at the head, or the square of the circle's first robot that the
+  circle wants.
 - A jam's rescues are those of its waiting robots, and of the stalled robot at its head.
 - A second grant to a robot whose hold isn't overtaken changes nothing.
 - If two robots get one square at the same time, the hold on the earlier line is overtaken.

@@ -196,7 +196,8 @@ pub fn Group.circle_squares(self) -> List<Square> {
   @members.filter(member => in_circle.has(member.robot)).map(member => member.wait.square)
 }
 
-// Where the jam is said to be: a square that's wanted directly at its head.
+// A square that's wanted directly at the head. Maps are cropped around it, and a jam is said to be
+// there unless it's a line.
 pub fn Group.square(self) -> Square {
   claim if @head is :standoff(circle) {
     any member in @members {

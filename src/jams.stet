@@ -3,7 +3,7 @@
 import ./changes { Change, main_partner }
 import ./events { Square }
 import ./groups { Group, Head }
-import ./ledger { JamId }
+import ./ledger { JamId, Waiting }
 import ./wording { jam_number }
 
 pub type Ending = released | joined(JamId) | unfinished
@@ -23,7 +23,21 @@ pub type Jam {
   pub readonly head_since: Moment,
 }
 
-fn spell_of(group: Group, start: Moment, end: Moment) -> Spell {
+// For each jam that's now behind a stalled robot, its waiting at each of that robot's squares since
+// it got that head. It's kept apart so that jams that are over take no room for it.
+pub type Blockages = Map<JamId, Map<Square, Waiting>>
+
+fn worst_square(blocked: Map<Square, Waiting>) -> Square {
+  // No square had more waiting, and none with a lower x, or the same x and a lower y, had as much.
+  claim blocked.get(result) is some(most) and every square, waiting in blocked {
+    waiting < most or (waiting == most and (result.x, result.y) <= (square.x, square.y))
+  }
+
+  worst = blocked.entry_list().min_by(entry => (-entry.value, entry.key.x, entry.key.y))
+  worst?.key else panic("someone is behind the stalled robot")
+}
+
+fn spell_of(group: Group, blocked: Map<Square, Waiting>, start: Moment, end: Moment) -> Spell {
   // A standoff is never placed at a square that its circle doesn't want.
   claim if result.head is :standoff(circle) {
     any member in group.members {
@@ -31,7 +45,8 @@ fn spell_of(group: Group, start: Moment, end: Moment) -> Spell {
     }
   }
 
-  Spell { head: group.head, square: group.square(), start, lasted: end - start }
+  square = if group.head is :stalled(_) { worst_square(blocked) } else { group.square() }
+  Spell { head: group.head, square, start, lasted: end - start }
 }
 
 // A jam is put down to its longest standoff or, if it had none, to the head that it had longest.
@@ -53,19 +68,32 @@ pub fn Jam.new(change: Change, time: Moment) -> Jam {
     and result.head_since == time
 
   group = change.after else panic("a new jam has robots")
+  blocked = Map.of(group.members, member => (member.bottleneck, Waiting(0)))
   Jam {
     id: change.jam,
     start: time,
     end: time,
     peak: group.members.size,
     peak_time: time,
-    cause: spell_of(group, time, time),
+    cause: spell_of(group, blocked, time, time),
     head_since: time,
   }
 }
 
+// Brings the jam up to `time`. It has been this group since it last changed.
+fn Jam.advance(edit self, group: Group, time: Moment, edit blockages: Blockages) {
+  if group.head is :stalled(_) {
+    edit blocked = blockages.get_or_insert(@id, Map())
+    for member in group.members {
+      blocked.get_or_insert(member.bottleneck, 0) += (time - @end).micros()
+    }
+  }
+
+  @end = time
+}
+
 // Brings the jam up to `time`, at which it stops having this group's head or the log ends.
-pub fn Jam.end_spell(edit self, group: Group, time: Moment) {
+pub fn Jam.end_spell(edit self, group: Group, time: Moment, edit blockages: Blockages) {
   claim @head_since == time
   claim @cause == old @cause or (@cause.head == group.head and @cause.start == old @head_since)
 
@@ -74,13 +102,13 @@ pub fn Jam.end_spell(edit self, group: Group, time: Moment) {
     @cause.head is :standoff(_)
   }
 
-  spell = spell_of(group, @head_since, time)
+  @advance(group, time, edit blockages)
+  spell = spell_of(group, blockages.swap_remove(@id) else Map(), @head_since, time)
   if spell.explains_more_than(@cause) { @cause = spell }
   @head_since = time
-  @end = time
 }
 
-pub fn Jam.record(edit self, change: Change, time: Moment) {
+pub fn Jam.record(edit self, change: Change, time: Moment, edit blockages: Blockages) {
   claim @head_since
     == if change.after?.head == change.before?.head { old @head_since } else { time }
   claim @cause == old @cause
@@ -88,10 +116,15 @@ pub fn Jam.record(edit self, change: Change, time: Moment) {
 
   before = change.before else panic("only a new jam has no past")
   if change.after is some(after) {
-    if after.head != before.head { @end_spell(before, time) }
+    if after.head == before.head {
+      @advance(before, time, edit blockages)
+    } else {
+      @end_spell(before, time, edit blockages)
+    }
+
     if after.members.size > @peak { (@peak, @peak_time) = (after.members.size, time) }
   } else {
-    @end_spell(before, time)
+    @end_spell(before, time, edit blockages)
     @ending = if main_partner(change.departures) is some(jam) { :joined(jam) } else { :released }
   }
 }

@@ -10,7 +10,7 @@ import ./groups {
   has_robot, is_among, is_complete, is_grouped, is_in_line, is_jam, is_lined_up, is_true_of,
   jam_is_closed,
 }
-import ./jams { Jam }
+import ./jams { Blockages, Jam }
 import ./ledger { JamId, Ledger, Tab }
 import ./meaning { holder_in, is_circle_in, up_to, waiting_count, waiting_micros, wanted_in }
 
@@ -19,6 +19,7 @@ pub type Replay {
   pub readonly current: Map<JamId, Group> = Map(),
   jam_of: Map<Link, JamId> = Map(),  // for each robot and wanted square in `current`
   jams: List<Jam> = [],
+  blockages: Blockages = Map(),
   handovers: Set<Int> = Set(),
   ledger: Ledger,
   pub readonly now: Moment,
@@ -351,7 +352,7 @@ fn Replay.record(edit self, change: Change) {
   if change.before is none {
     @jams.push(Jam.new(change, @now))
   } else {
-    @jams[Int(change.jam)].record(change, @now)
+    @jams[Int(change.jam)].record(change, @now, edit @blockages)
   }
 
   group = change.after else return
@@ -413,7 +414,7 @@ pub fn Replay.finish(take self) -> Findings {
       }
     }
 
-    @jams[Int(jam)].end_spell(group, @now)
+    @jams[Int(jam)].end_spell(group, @now, edit @blockages)
     spec tabs = @ledger.tabs
     for at, member in group.members {
       invariant every robot: Robot {

@@ -71,10 +71,28 @@ test "of two heads that a jam had for equally long, it's listed under the earlie
   expect (jam.cause.head, jam.cause.start) == (:stalled(a), at(1))
 }
 
-test "a jam whose head blocks several squares is at the first robot's, as the stretch ends" {
+test "a line is at the square with the most waiting, even if nobody wants that by the end" {
   both = "0 A grant 0,1\n1 C request 0,0\n1 D request 0,0\n8 B request 0,1\n"
-  expect findings_of("{both}9 A rescue").jams[0].cause.square == square(0, 1)
-  expect findings_of("{both}9 B release 0,1\n10 A rescue").jams[0].cause.square == square(0)
+  ending = each("9 A rescue", "9 B release 0,1\n10 A rescue", "9 A release 0,0\n10 A rescue")
+  expect findings_of("{both}{ending}").jams[0].cause.square == square(0)
+}
+
+test "waiting outside the stretch that a line is listed under doesn't choose its square" {
+  [jam] = findings_of("""
+    0 A grant 0,1
+    1 B request 0,0
+    5 B request 9,9
+    6 B request 0,0
+    8 B request 0,1
+    11 B release 0,1
+    """).jams
+    else panic("expected one jam")
+  expect (jam.cause.start, jam.cause.square) == (at(6), square(0, 1))
+}
+
+test "a line that forms as the log ends is at its square with the lowest x, and then y" {
+  wanted = "0 A grant 5,1\n0 A grant 4,3\n0 A grant 4,2\n1 B request 5,1\n1 C request 4,3\n"
+  expect findings_of("{wanted}1 D request 4,2").jams[0].cause.square == square(4, 2)
 }
 
 test "a standoff is at the square of its first robot that its circle wants" {
