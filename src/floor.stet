@@ -56,6 +56,11 @@ pub fn Floor.is_disputed(self, square: Square) -> Bool {
 // The robot that this one is waiting for.
 pub fn Floor.blocker(self, robot: Robot) -> Robot? { @holder(try @wanted(robot)) }
 
+// Whether the event asks for the square that its robot is already waiting for.
+pub fn Floor.is_repeat(self, event: Event) -> Bool {
+  event.action is :request(square) and @wanted(event.robot) == square
+}
+
 spec fn lists_double_hold(faults: [Fault], event: Event, square: Square) -> Bool {
   faults.last() is some(fault)
     and fault.event == event

@@ -73,12 +73,12 @@ const signs = ascii_set("[]()<>.?!")
 test "a map and its key show each square's holder, and mark it if it's held twice" (seed: u32) {
   events = random_log(seed, true)
   words = wording_for(events)
-  _ = replay_all(events, (floor, moment, changes) => {
+  _ = replay_all(events, (replay, moment, changes) => {
     world = world_at(events, moment[0].time)
     for change in changes {
       group = change.after else continue
-      [_, picture, listing] =
-        draw(floor, group, words).split_text("\n\n").list() else panic("a map has three parts")
+      [_, picture, listing] = draw(replay.floor, group, words).split_text("\n\n").list()
+        else panic("a map has three parts")
       var letter_of = Map<Robot, Text>()
       for line in listing.lines() {
         [letter, name, ..] = line.words().list() else panic("no robot: {line}")

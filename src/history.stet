@@ -110,15 +110,16 @@ pub fn tell<E>(
 ) {
   is_chosen = Set.of(chosen)
   var stories = Map<JamId, Story>(), written = 0
-  _ = replay_all(events, (floor, moment, changes) => {
+  _ = replay_all(events, (replay, moment, changes) => {
     now = moment[0].time
     if changes.any(change => is_chosen.has(change.jam)) {
-      scene = Scene(floor, moment, changes, words)
+      scene = Scene(replay, moment, changes, words)
       for change in changes {
         if not is_chosen.has(change.jam) { continue }
         edit story = stories.get_or_insert_by(change.jam, () => Story {})
         story.add_rows(change, now, scene, words)
-        story.add_map(findings.jams[Int(change.jam)], change.after else continue, now, floor, words)
+        group = change.after else continue
+        story.add_map(findings.jams[Int(change.jam)], group, now, replay.floor, words)
       }
     }
 

@@ -379,3 +379,50 @@ test "a line's worst square counts everyone in line, and the lower x wins a tie"
     }
   })
 }
+
+test "a history leaves out repeated requests, and tells a reroute" with scenarios {
+  with_tool(() => {
+    script = """
+      0 R8 grant 5,5
+      0 R8 grant 4,4
+      0 R2 grant 4,5
+      10 R2 request 5,5
+      11 R2 request 5,5
+      12 R2 request 4,4
+      13 R2 request 4,4
+      14 R8 release 4,4
+      14 R2 request 4,4
+      15 R2 grant 4,4
+      """
+    expect run_command("history -", input: csv_of(script)) == CommandResult {
+      stdout: """
+        Jam 1: a line behind R8 at (4,4)
+        08:00:10 to 08:00:15 (5s), up to 1 robot, 5s of waiting, released
+
+        Time      Robots  Behind  What happened
+        08:00:10       1  R8      R2 waits for (5,5), held by R8 [line 5]
+        08:00:12       1  R8      R2 waits for (4,4), held by R8 [line 7]
+        08:00:14       1  (4,4)   R8 releases (4,4) [line 9]
+        08:00:15       0          R2 gets (4,4) [line 11]
+                                  The jam is released
+
+        08:00:10, as it formed and at its largest
+        Line behind R8, which isn't waiting for a square
+
+             3   4   5   6
+          3  .   .   .   .
+          4  .  (A)  .   .
+          5  .   B> (A)  .
+          6  .   .   .   .
+
+          A  R8 is stalled
+          B  R2 waits for (5,5), held by R8
+
+        Maps: a letter marks each square that a robot holds, and an arrow points to the
+        square that it waits for. [A] is in the circle, (A) is stalled, ? is wanted but
+        free, o is held by a robot outside the jam, and ! is held twice.
+
+        """,
+    }
+  })
+}

@@ -327,13 +327,39 @@ test "every circle that a history prints stood at the time beside it" (seed: u32
 test "no change to a jam's head or members goes untold" (seed: u32, is_faulty: Bool) {
   events = random_log(seed, is_faulty)
   words = wording_for(events)
-  _ = replay_all(events, (floor, moment, changes) => {
-    scene = Scene(floor, moment, changes, words)
+  _ = replay_all(events, (replay, moment, changes) => {
+    scene = Scene(replay, moment, changes, words)
     for change in changes {
       is_same = change.before?.head == change.after?.head
         and change.arrivals.is_empty()
         and change.departures.is_empty()
       expect is_same or not scene.narrate(change).is_empty()
+    }
+  })
+}
+
+test "a request that's still waiting is told just if it's no repeat" (seed: u32, is_faulty: Bool) {
+  tick = each(1s, 8s)
+  events =
+    random_log(seed, is_faulty).map(event => Event { ..event, time: event.time.round_down(tick) })
+  words = wording_for(events)
+  var world = World {}
+  _ = replay_all(events, (replay, moment, changes) => {
+    var repeats = Set<Int>()
+    for event in moment {
+      if event.action is :request(place) and world.wanted(event.robot) == place {
+        repeats.add(event.line)
+      }
+
+      world.apply(event)
+    }
+
+    scene = Scene(replay, moment, changes, words)
+    told = changes.flat_map(change => scene.narrate(change)).join("\n")
+    for event in moment {
+      :request(place) = event.action else continue
+      is_news = world.wanted(event.robot) == place and not repeats.has(event.line)
+      expect told.contains("[line {event.line}]") == is_news
     }
   })
 }

@@ -4,6 +4,7 @@ import ./events { Event, Robot }
 import ./floor { Floor }
 import ./groups { Group, Link, is_jam }
 import ./ledger { JamId }
+import ./replay { Replay }
 import ./wording { Wording, jam_number, series }
 
 // One moment of the replay. The floor is as it stands after all of the moment's events.
@@ -15,17 +16,20 @@ pub type Scene {
   words: read Wording,
 }
 
-pub fn Scene.new(floor: Floor, events: [Event], changes: [Change], words: Wording) -> Scene {
-  claim identical(result.floor, floor)
+pub fn Scene.new(replay: Replay, events: [Event], changes: [Change], words: Wording) -> Scene {
+  claim identical(result.floor, replay.floor)
 
-  var by_link = events.group_by(event => Link.robot(event.robot))
-  for event in events {
+  // Robots that retry every second would bury the story.
+  repeats = Set.of(replay.repeats)
+  news = events.filter(event => not repeats.has(event.line))
+  var by_link = news.group_by(event => Link.robot(event.robot))
+  for event in news {
     by_link.get_or_insert(:square(event.action.square() else continue), []).push(event)
   }
 
   new_jams = Set.of(changes.filter(change => change.before is none).map(change => change.jam))
   ended_jams = Set.of(changes.filter(change => change.after is none).map(change => change.jam))
-  Scene { floor, events: by_link, new_jams, ended_jams, words }
+  Scene { floor: replay.floor, events: by_link, new_jams, ended_jams, words }
 }
 
 // There are no sentences if nothing that matters to the jam has happened.

@@ -8,8 +8,8 @@ fn last_told(script: Str) -> List<List<Text>> {
   evidence = evidence_of("{parked}{script}")
   words = Wording(evidence)
   var told = List<List<Text>>()
-  _ = replay_all(evidence.events, (floor, events, changes) => {
-    scene = Scene(floor, events, changes, words)
+  _ = replay_all(evidence.events, (replay, events, changes) => {
+    scene = Scene(replay, events, changes, words)
     told = changes.map(change => scene.narrate(change))
   })
 
@@ -69,4 +69,12 @@ test "a square with only overtaken holds is free, and is still marked if it has 
     == [["D waits for (0,0), which nobody holds (fault: held twice) [line 9]"]]
   expect last_told("{overtaken}2 A release 0,0\n2 D request 0,0")
     == [["D waits for (0,0), which nobody holds [line 10]"]]
+}
+
+test "a repeated request isn't told, but one that begins a new wait for the same square is" {
+  told = "B waits for (0,0), held by A"
+  expect last_told("1 B request 0,0\n2 B request 0,0") == [[]]
+  expect last_told("1 B request 0,0\n1 B request 0,0") == [["{told} [line 6]"]]
+  expect last_told("1 B request 0,0\n2 B request 2,0\n2 B request 0,0") == [["{told} [line 8]"]]
+  expect last_told("1 B request 0,0\n2 B release 0,0\n2 B request 0,0")[1].has("{told} [line 8]")
 }

@@ -23,6 +23,7 @@ pub type Replay {
   handovers: Set<Int> = Set(),
   ledger: Ledger,
   pub readonly now: Moment,
+  pub readonly repeats: List<Int> = [],  // the lines at `now` that only repeated a request
   pub readonly log: ProofOnly<List<Event>> = proof_only([]),  // the events so far
 }
 
@@ -159,10 +160,12 @@ fn Replay.apply(edit self, events: [Event]) {
   claim has_same_heads(old @jams, @jams)
 
   earlier_faults = @floor.faults.size
+  @repeats.clear()
   for at, event in events {
     invariant @log == old @log + events[..at] and @floor.follows(@log)
     invariant changes_only(old @floor, @floor, events[..at]) and has_same_heads(old @jams, @jams)
 
+    if @floor.is_repeat(event) { @repeats.push(event.line) }
     @floor.apply(event)
     @log = proof_only(@log + [event])
     if event.action is :rescue(_) and @jam_of.get(:robot(event.robot)) is some(jam) {
@@ -438,8 +441,8 @@ pub fn Replay.finish(take self) -> Findings {
   }
 }
 
-// Replays all the events, and shows `watch` the floor, the events and the changes of each moment.
-pub fn replay_all<E>(events: [Event], watch: fn(Floor, [Event], [Change]) fails E) -> Findings {
+// Replays all the events, and shows `watch` the replay, the events and the changes of each moment.
+pub fn replay_all<E>(events: [Event], watch: fn(Replay, [Event], [Change]) fails E) -> Findings {
   // The jams' waiting adds up to all the waiting that there was, and so does the squares'.
   claim if succeeds { result.ledger.by_jam.values().sum() == result.ledger.total }
   claim if succeeds {
@@ -464,7 +467,7 @@ pub fn replay_all<E>(events: [Event], watch: fn(Floor, [Event], [Change]) fails 
     invariant at == 0 or replay.now == runs[at - 1][0].time
 
     changes = replay.step(moment)
-    watch(replay.floor, moment, changes)
+    watch(replay, moment, changes)
   }
 
   replay.finish()
