@@ -1,7 +1,11 @@
 # Notes
 
 ## Open questions
-None.
+- **Should a request that's made just before its robot's hold is overtaken become a wait?** We take
+  it as no wait, since the robot seemed to hold the square when it asked. So if a robot's release is
+  lost, it asks for that square again, and another gets it first, its wait isn't seen until it
+  repeats the request. That hid 1 of 342 standoffs in a simulated log that lost one release in a
+  thousand. The alternative is to begin the wait when the hold is overtaken.
 
 ## Rules that must always hold
 1. A standoff is reported only when all the waits in its circle existed at the same moment.

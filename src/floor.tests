@@ -82,6 +82,12 @@ test "the older holder's return is a new hold, and no fault if it has the square
   expect floor.flaws()[1..] == [(6, :held_twice(Hold { robot: a, line: 5 }))]
 }
 
+test "a request from before the hold was overtaken is no wait, until it's repeated" {
+  script = "0 A grant 0,0\n1 A request 0,0\n2 B grant 0,0\n"
+  expect floor_of(script).wanted(a) is none
+  expect floor_of("{script}3 A request 0,0").blocker(a) == b
+}
+
 test "a second grant to the newer robot changes nothing" {
   expect floor_of("{a_overtaken}2 B grant 0,0") == floor_of(a_overtaken)
 }
