@@ -140,8 +140,6 @@ proof fn whole_group_has_start(
   } by {
     whole_group_has_follower(floor, head, members, :robot(start), steps.count)
   }
-
-  circle_stays_in_head(floor, head, start)
 }
 
 spec fn is_near(floor: Floor, robots: [Robot], link: Link) -> Bool {

@@ -110,15 +110,11 @@ proof fn head_stays_true(before: Floor, after: Floor, events: [Event], group: Gr
   require changes_only(before, after, events), is_jam(before, group), not is_touched(group, events)
   claim is_true_of(after, group.head)
 
-  match group.head {
-    :standoff(circle) => {
-      prove every robot in circle.robots { ahead_of(after, robot) == ahead_of(before, robot) } by {
-        if has_robot(group.members, robot) { member_stays_put(before, after, events, group, robot) }
-        circle_stays_in_head(before, group.head, robot)
-      }
+  if group.head is :standoff(circle) {
+    prove every robot in circle.robots { ahead_of(after, robot) == ahead_of(before, robot) } by {
+      if has_robot(group.members, robot) { member_stays_put(before, after, events, group, robot) }
+      circle_stays_in_head(before, group.head, robot)
     }
-    :stalled(robot) => { prove group.has(:robot(robot)) }
-    :free(square) => { prove group.has(:square(square)) }
   }
 }
 
