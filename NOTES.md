@@ -1,11 +1,7 @@
 # Notes
 
 ## Open questions
-- **Should a request that's made just before its robot's hold is overtaken become a wait?** We take
-  it as no wait, since the robot seemed to hold the square when it asked. So if a robot's release is
-  lost, it asks for that square again, and another gets it first, its wait isn't seen until it
-  repeats the request. That hid 1 of 342 standoffs in a simulated log that lost one release in a
-  thousand. The alternative is to begin the wait when the hold is overtaken.
+None.
 
 ## Rules that must always hold
 1. A standoff is reported only when all the waits in its circle existed at the same moment.
@@ -17,6 +13,9 @@
 6. No standoff or line rests on an overtaken hold, and each second that the older holder waits is in
    exactly one jam.
 7. Overtaking never excuses a fault: a line that would be one if no hold were ever overtaken is one.
+8. Each second of waiting is charged to exactly one cause, the head that it was behind in that
+   second, so the causes add up to the report's total.
+9. A circle is listed only for a time throughout which it stood whole.
 
 ## Other rules that a user would notice
 - The log's format, what a rescue does and which squares are intersections are as README.md says.
@@ -46,8 +45,15 @@
   going on. It's the free square at the head, or the square of the circle's first robot that the
   circle wants.
 - A jam's rescues are those of its waiting robots, and of the stalled robot at its head.
+- A stretch goes on if its jam has the same head after all the lines of a time. So a robot that's
+  rescued, set down and back in the same circle at one time doesn't end that standoff.
+- A head that first appears at the log's last time has a stretch of 0s, which `causes` counts.
+- In `causes`, a standoff's `Again` goes by the robots of its circle, and not by those in line behind
+  it. Of several that are rescued as it ends, the first is the one whose line is sorted first.
 - A second grant to a robot whose hold isn't overtaken changes nothing.
 - If two robots get one square at the same time, the hold on the earlier line is overtaken.
+- A request that's made before its robot's hold is overtaken is no wait, and doesn't become one when
+  the hold is overtaken. The wait begins if the robot repeats the request.
 - If the older holder is waiting for its square, one release ends both the wait and the hold.
 - Maps draw an overtaken hold as neither a letter nor `o`. It does count toward a square's being
   held twice, which is marked by `!` and "held twice", even if all of its holds are overtaken.
