@@ -1,5 +1,5 @@
-// Keeps count of waiting time. A waiting robot has one open tab, which names one jam and one
-// square, so each of its seconds is charged once to each.
+// Keeps count of waiting time. A waiting robot has one open tab, which names one jam, one square
+// and one cause, so each of its seconds is charged once to each.
 import ./events { Robot, Square }
 
 // A position in the list of jams.
@@ -8,7 +8,10 @@ pub type JamId = distinct Int
 // Microseconds, added up over robots. With one mistyped year in a log, that can overflow an Int.
 pub type Waiting = i128
 
-pub data Tab { jam: JamId, square: Square, since_micros: Int }
+// What a robot's waiting is put down to. A jam may have many circles, but only one at a time.
+pub type Cause = circle(jam: JamId, closed: Moment) | stalled(Robot) | free
+
+pub data Tab { jam: JamId, square: Square, cause: Cause, since_micros: Int }
 
 // `total` runs with the clock, and knows nothing of jams. The others grow as tabs are closed.
 pub type Ledger {
@@ -17,6 +20,7 @@ pub type Ledger {
   pub readonly total: Waiting,
   pub readonly by_jam: Map<JamId, Waiting>,
   pub readonly by_square: Map<Square, Waiting>,
+  pub readonly by_cause: Map<Cause, Waiting>,
 }
   claim @total == @by_jam.values().sum() + unsettled(@tabs, @now_micros)
   claim @total == @by_square.values().sum() + unsettled(@tabs, @now_micros)
@@ -29,10 +33,19 @@ spec fn unsettled(tabs: Map<Robot, Tab>, now_micros: Int) -> Int {
 pub fn Ledger.new(start: Moment) -> Ledger {
   claim result.total == 0 and result.tabs.is_empty() and result.now_micros == start.micros()
 
-  Ledger { now_micros: start.micros(), tabs: Map(), total: 0, by_jam: Map(), by_square: Map() }
+  Ledger {
+    now_micros: start.micros(),
+    tabs: Map(),
+    total: 0,
+    by_jam: Map(),
+    by_square: Map(),
+    by_cause: Map(),
+  }
 }
 
 pub fn Ledger.charged_to(self, jam: JamId) -> Waiting { @by_jam.get(jam) else 0 }
+
+pub fn Ledger.put_down_to(self, cause: Cause) -> Waiting { @by_cause.get(cause) else 0 }
 
 // All of the jam's waiting so far, including what has run up on its open tabs.
 pub spec fn Ledger.owed_by(self, jam: JamId) -> Int {
@@ -62,14 +75,14 @@ pub fn Ledger.advance(edit self, to: Moment) {
   @now_micros = to.micros()
 }
 
-pub fn Ledger.open(edit self, robot: Robot, jam: JamId, square: Square) {
+pub fn Ledger.open(edit self, robot: Robot, jam: JamId, square: Square, cause: Cause) {
   require not @tabs.has(robot)
-  claim @tabs.get(robot) == Tab { jam, square, since_micros: @now_micros }
+  claim @tabs.get(robot) == Tab { jam, square, cause, since_micros: @now_micros }
   claim every other: Robot { other == robot or @tabs.get(other) == (old @tabs).get(other) }
   claim identical(self, Ledger { ..old self, tabs: @tabs })
   claim @owes_the_same(old self)
 
-  @tabs[robot] = Tab { jam, square, since_micros: @now_micros }
+  @tabs[robot] = Tab { jam, square, cause, since_micros: @now_micros }
 }
 
 pub fn Ledger.close(edit self, robot: Robot) {
@@ -96,4 +109,5 @@ pub fn Ledger.close(edit self, robot: Robot) {
   waited = @now_micros - tab.since_micros
   @by_jam.get_or_insert(tab.jam, 0) += waited
   @by_square.get_or_insert(tab.square, 0) += waited
+  @by_cause.get_or_insert(tab.cause, 0) += waited
 }

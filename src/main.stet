@@ -2,6 +2,7 @@
 import cli
 import io
 import system
+import ./causes_report
 import ./events { Evidence }
 import ./faults { list_faults }
 import ./floor { has_every_double_hold }
@@ -22,6 +23,8 @@ Options is cli.Cli { command as "COMMAND" }
 type Command =
   // list the worst jams and intersections
   | report(log: cli.FileOrDash, ReportOptions)
+  // say what caused the waiting, and whether rescues helped
+  | causes(log: cli.FileOrDash, ReportOptions)
   // tell the history of these jams, or of all of them
   | history(log: cli.FileOrDash, jams: List<Int>, HistoryOptions)
   // draw every jam as it stood at one time
@@ -85,6 +88,14 @@ fn print_report(
   findings
 }
 
+fn print_causes(evidence: Evidence, write: fn([u8]) fails io.Error) -> Findings {
+  claim if succeeds { has_every_double_hold(result.faults, evidence.events) }
+
+  findings = replay_all(evidence.events, (_, _, _) => {})
+  write(causes_report.summary(findings))
+  findings
+}
+
 fn print_history(
   evidence: Evidence,
   numbers: [Int],
@@ -123,7 +134,7 @@ fn print_maps(
 
 fn Command.log(self) -> read cli.FileOrDash {
   match self {
-    :report(log, _) | :history(log, _, _) | :map(log, _) => log
+    :report(log, _) | :causes(log, _) | :history(log, _, _) | :map(log, _) => log
   }
 }
 
@@ -137,6 +148,7 @@ fn run(command: Command, write: fn([u8]) fails io.Error) -> Exit {
   words = Wording(evidence)
   findings = match command {
     :report(_, options) => print_report(evidence, options, words, write)
+    :causes(_, _) => print_causes(evidence, write)
     :history(_, numbers, options) => print_history(evidence, numbers, options, words, write)
     :map(_, time) => print_maps(evidence, time, words, write)
   }

@@ -31,6 +31,7 @@ test "the log comes from a file or from standard input" with scenarios {
 test "a bad log or argument gives a reason and no report" with scenarios {
   with_tool(() => {
     expect run_command("report log.csv --top 0").exit_code == 2
+    expect run_command("causes log.csv --top 0").exit_code == 2
     expect run_command("map log.csv 09:00:00") == refused("the log doesn't cover that time")
     expect run_command("report x") == refused("\"x\": no such file or folder")
     expect run_command("report -", input: "{one_grant}2027-01-05T08:00:01Z,hop,R1,0,0")
@@ -40,7 +41,8 @@ test "a bad log or argument gives a reason and no report" with scenarios {
 
 test "every command reports two robots on one square, with exit code 1" with scenarios {
   with_tool(() => {
-    arguments = each("report - --top 1", "history - --min-waiting 1h", "map - 08:00:00")
+    arguments =
+      each("report - --top 1", "causes - --top 1", "history - --min-waiting 1h", "map - 08:00:00")
     run = run_command(arguments, input: "{one_grant}2027-01-05T08:00:01Z,grant,R2,0,0")
     expect run.exit_code == 1 and run.stdout.contains("R2 got it while R1 held it")
   })
@@ -55,7 +57,8 @@ test "every command ends with the whole list of faults" with scenarios {
       listing.add("R{n} got it while R{n - 1} held it (since line {n})\n")
     }
 
-    arguments = each("report - --top 1", "history - --min-waiting 1h", "map - 08:00:00")
+    arguments =
+      each("report - --top 1", "causes - --top 1", "history - --min-waiting 1h", "map - 08:00:00")
     run = run_command(arguments, input: log)
     expect run.exit_code == 1 and run.stdout.ends_with(listing)
   })
@@ -424,5 +427,32 @@ test "a history leaves out repeated requests, and tells a reroute" with scenario
 
         """,
     }
+  })
+}
+
+test "a log with no waiting has no tables of causes" with scenarios {
+  with_tool(() => {
+    script = """
+      0 R1 grant 1,1
+      1 R1 request 1,2
+      1 R1 grant 1,2
+      2 R1 release 1,1
+      """
+    expect run_command("causes -", input: csv_of(script)) == CommandResult {
+      stdout: """
+        Behind circles         0s
+        Behind stalled robots  0s
+        For free squares       0s
+        All waiting            0s
+
+        """,
+    }
+  })
+}
+
+test "a line that can't be understood gives no causes" with scenarios {
+  with_tool(() => {
+    expect run_command("causes -", input: csv_of("0 R1 grant 1,1\n5 R1 lifted"))
+      == refused("line 3: the event must be request, grant, release or rescue")
   })
 }

@@ -10,10 +10,10 @@ import ./report
 import ./snapshot
 import ./wording { amount, series, span }
 
-type Front = circle(List<Robot>) | behind(Robot) | free(Square)
+pub type Front = circle(List<Robot>) | behind(Robot) | free(Square)
 
 // The robots of one jam at one moment, in order. A wait goes by the line that began it.
-data Crowd { robots: List<Robot>, waits: List<Int>, front: Front, squares: List<Square> }
+pub data Crowd { robots: List<Robot>, waits: List<Int>, front: Front, squares: List<Square> }
 
 fn front_of(world: World, robots: [Robot]) -> Front {
   if robots.first_where(robot => world.is_in_circle(robot)) is some(first) {
@@ -80,7 +80,13 @@ fn number(before: Map<Int, Crowd>, crowds: [Crowd], jam_count: Int) -> Map<Int, 
 
 // `waited` has an entry for each of the crowd's squares at each moment, with the time until the
 // next.
-data Stretch { front: Front, start: Moment, end: Moment, waited: List<(Square, Duration)> }
+pub data Stretch {
+  front: Front,
+  start: Moment,
+  end: Moment,
+  waited: List<(Square, Duration)>,
+  waiting: Duration = 0s,
+}
 
 fn Stretch.at(self) -> Square {
   if @front is not :behind(_) { return @waited[@waited.size - 1].0 }
@@ -92,7 +98,7 @@ fn Stretch.at(self) -> Square {
 }
 
 // Jams go by their positions, which count from 0.
-data Record {
+pub data Record {
   joined: Int? = none,
   is_over: Bool = false,
   rescues: Int = 0,
@@ -127,11 +133,12 @@ fn Record.extend(edit self, crowd: Crowd, now: Moment, next: Moment) {
   edit stretch = @stretches[@stretches.size - 1]
   stretch.end = next
   stretch.waited.extend(crowd.squares.map(place => (place, next - now)))
+  stretch.waiting += (next - now) * crowd.robots.size
   @crowds.push((now, crowd))
   @waiting += (next - now) * crowd.robots.size
 }
 
-fn records_of(events: [Event]) -> List<Record> {
+pub fn records_of(events: [Event]) -> List<Record> {
   var times = events.map(event => event.time)
   times.dedup()
 

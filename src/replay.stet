@@ -2,6 +2,7 @@
 // moment's events are in, so a state that the floor passes through between them counts for nothing.
 part proofs/past, proofs/replay, proofs/waiting
 
+import ./causes { cause_of }
 import ./changes { Change, are_numbered, compare, hands_on }
 import ./events { Event, Robot, Square }
 import ./floor { Fault, Floor, Wait, has_every_double_hold }
@@ -370,6 +371,7 @@ fn Replay.record(edit self, change: Change) {
     @jam_of[link] = change.jam
   }
 
+  cause = cause_of(change.jam, group.head, @jams[Int(change.jam)].head_since)
   for at, member in group.members {
     invariant @ledger.owes_the_same(old @ledger)
     invariant every robot: Robot {
@@ -383,7 +385,7 @@ fn Replay.record(edit self, change: Change) {
         and tab.square == done.bottleneck
     }
 
-    @ledger.open(member.robot, change.jam, member.bottleneck)
+    @ledger.open(member.robot, change.jam, member.bottleneck, cause)
   }
 
   @current[change.jam] = group
