@@ -2,7 +2,7 @@
 import unicode
 import ./ledger { Ledger, Waiting }
 import ./replay { Findings }
-import ./wording { amount }
+import ./wording { Wording, amount, jam_number, span }
 
 data Shares { circles: Waiting = 0, stalled: Waiting = 0, free: Waiting = 0 }
 
@@ -32,4 +32,50 @@ fn totals(ledger: Ledger) -> Text {
   )
 }
 
-pub fn summary(findings: Findings) -> Text { totals(findings.ledger) }
+// The title counts all of the rows. `rows` begins with the headings, and then has those that are
+// shown. `tally` adds up the rows from a position on.
+fn section(
+  title: Str,
+  size: Int,
+  rows: [List<Text>],
+  alignments: [unicode.Align],
+  tally: fn(Int) -> Text,
+) -> Text {
+  if size == 0 { return "" }
+  shown = rows.size - 1
+  var text = "\n{title}: {tally(0)}\n{unicode.format_table(rows, alignments)}"
+  if shown < size { text.add("Not shown: {tally(shown)}\n") }
+  text
+}
+
+fn tally(noun: Str, amounts: [Waiting]) -> Text {
+  "{amounts.size.with_noun(noun)}, {amount(amounts.sum())} of waiting"
+}
+
+fn stalled_table(findings: Findings, top: Int, words: Wording) -> Text {
+  var ranked = findings.causes.stalls.keys()
+  ranked.sort_by(robot => (-findings.ledger.put_down_to(:stalled(robot)), Int(robot)))
+  amounts = ranked.map(robot => findings.ledger.put_down_to(:stalled(robot)))
+
+  var rows: List<List<Text>> = [["Robot", "Stalls", "Waiting", "Longest", "Jam", "Began", "At"]]
+  for rank, robot in ranked.first_items(top) {
+    stalls = findings.causes.stalls[robot]
+    rows.push([
+      words.robot(robot),
+      "{stalls.count}",
+      amount(amounts[rank]),
+      span(stalls.longest.lasted),
+      "{jam_number(stalls.jam)}",
+      words.time(stalls.longest.start),
+      "{stalls.longest.square}",
+    ])
+  }
+
+  alignments: List<unicode.Align> = [:left, :right, :right, :right, :right]
+  section("Stalled robots", ranked.size, rows, alignments, from => tally("robot", amounts[from..]))
+}
+
+// Each table has at most `top` rows, and adds up the rest.
+pub fn summary(findings: Findings, top: Int, words: Wording) -> Text {
+  totals(findings.ledger) + stalled_table(findings, top, words)
+}

@@ -3,7 +3,7 @@ import ./samples { evidence_of }
 
 fn summary_of(script: Str) -> Text {
   evidence = evidence_of("0 A grant 0,0\n0 B grant 1,0\n0 C grant 2,0\n0 D grant 3,0\n{script}")
-  summary(replay_all(evidence.events, (_, _, _) => {}))
+  summary(replay_all(evidence.events, (_, _, _) => {}), 10, Wording(evidence))
 }
 
 test "one jam's waiting is divided among the heads that it had" {
@@ -15,4 +15,23 @@ test "one jam's waiting is divided among the heads that it had" {
       All waiting            1m23s
 
       """)
+}
+
+test "a robot's longest stall is the earliest of those that tie, and needn't have the most waiting" {
+  expect summary_of("""
+    10 B request 0,0
+    15 B release 0,0
+    20 B request 0,0
+    20 C request 0,0
+    25 A release 0,0
+    """)
+    .ends_with("""
+      Robot  Stalls  Waiting  Longest  Jam  Began     At
+      A           2      15s       5s    1  08:00:10  (0,0)
+
+      """)
+}
+
+test "a robot that's first waited for as the log ends has a row" {
+  expect summary_of("9 B request 0,0").contains("A           1       0s       0s    1  08:00:09")
 }

@@ -93,7 +93,7 @@ fn Jam.advance(edit self, group: Group, time: Moment, edit blockages: Blockages)
 }
 
 // Brings the jam up to `time`, at which it stops having this group's head or the log ends.
-pub fn Jam.end_spell(edit self, group: Group, time: Moment, edit blockages: Blockages) {
+pub fn Jam.end_spell(edit self, group: Group, time: Moment, edit blockages: Blockages) -> Spell {
   claim @head_since == time
   claim @cause == old @cause or (@cause.head == group.head and @cause.start == old @head_since)
 
@@ -106,9 +106,11 @@ pub fn Jam.end_spell(edit self, group: Group, time: Moment, edit blockages: Bloc
   spell = spell_of(group, blockages.swap_remove(@id) else Map(), @head_since, time)
   if spell.explains_more_than(@cause) { @cause = spell }
   @head_since = time
+  spell
 }
 
-pub fn Jam.record(edit self, change: Change, time: Moment, edit blockages: Blockages) {
+// Returns the spell that the change ends, if it ends one.
+pub fn Jam.record(edit self, change: Change, time: Moment, edit blockages: Blockages) -> Spell? {
   claim @head_since
     == if change.after?.head == change.before?.head { old @head_since } else { time }
   claim @cause == old @cause
@@ -116,17 +118,16 @@ pub fn Jam.record(edit self, change: Change, time: Moment, edit blockages: Block
 
   before = change.before else panic("only a new jam has no past")
   if change.after is some(after) {
+    if after.members.size > @peak { (@peak, @peak_time) = (after.members.size, time) }
     if after.head == before.head {
       @advance(before, time, edit blockages)
-    } else {
-      @end_spell(before, time, edit blockages)
+      return none
     }
-
-    if after.members.size > @peak { (@peak, @peak_time) = (after.members.size, time) }
   } else {
-    @end_spell(before, time, edit blockages)
     @ending = if main_partner(change.departures) is some(jam) { :joined(jam) } else { :released }
   }
+
+  @end_spell(before, time, edit blockages)
 }
 
 pub fn Jam.count_rescue(edit self) { @rescues += 1 }

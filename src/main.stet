@@ -88,11 +88,16 @@ fn print_report(
   findings
 }
 
-fn print_causes(evidence: Evidence, write: fn([u8]) fails io.Error) -> Findings {
+fn print_causes(
+  evidence: Evidence,
+  options: ReportOptions,
+  words: Wording,
+  write: fn([u8]) fails io.Error,
+) -> Findings {
   claim if succeeds { has_every_double_hold(result.faults, evidence.events) }
 
   findings = replay_all(evidence.events, (_, _, _) => {})
-  write(causes_report.summary(findings))
+  write(causes_report.summary(findings, options.top, words))
   findings
 }
 
@@ -148,7 +153,7 @@ fn run(command: Command, write: fn([u8]) fails io.Error) -> Exit {
   words = Wording(evidence)
   findings = match command {
     :report(_, options) => print_report(evidence, options, words, write)
-    :causes(_, _) => print_causes(evidence, write)
+    :causes(_, options) => print_causes(evidence, options, words, write)
     :history(_, numbers, options) => print_history(evidence, numbers, options, words, write)
     :map(_, time) => print_maps(evidence, time, words, write)
   }

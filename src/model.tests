@@ -12,7 +12,7 @@ import ./replay { Replay, moments, replay_all }
 import ./samples { at, square }
 import ./wording { Wording }
 
-const robot_count = 6
+pub const robot_count = 6
 const square_count = 8
 
 pub data World {

@@ -1,11 +1,11 @@
 // Compares the report on causes with a slow model, which is written from README.md's words and
 // takes its stretches from the model of jams.
 import ./causes_report
-import ./events { Event }
-import ./model { random_log }
+import ./events { Event, Robot }
+import ./model { random_log, robot_count, wording_for }
 import ./model_jams { Stretch, records_of }
 import ./replay { replay_all }
-import ./wording { amount }
+import ./wording { amount, span }
 
 // A coarse clock crowds events into moments, so that rescues and circles share their times.
 fn coarse_log(seed: u32, is_faulty: Bool, tick: Duration) -> List<Event> {
@@ -13,8 +13,8 @@ fn coarse_log(seed: u32, is_faulty: Bool, tick: Duration) -> List<Event> {
 }
 
 // The lines of the part of the causes' report that has this title, without their padding.
-fn printed_causes(events: [Event], title: Str) -> List<Text> {
-  text = causes_report.summary(replay_all(events, (_, _, _) => {}))
+fn printed_causes(events: [Event], title: Str, top: Int = 1000) -> List<Text> {
+  text = causes_report.summary(replay_all(events, (_, _, _) => {}), top, wording_for(events))
   section =
     text.split_text("\n\n").first_where(section => section.starts_with(title)) else return []
   section.lines().map(line => line.words().list().join(" "))
@@ -33,4 +33,51 @@ test "the waiting behind each kind of head is the model's" (seed: u32, is_faulty
     "For free squares {waiting_in(all.filter(stretch => stretch.front is :free(_)))}",
     "All waiting {waiting_in(all)}",
   ]
+}
+
+// Every stretch with its jam's number, in the order that they began and then of their jams.
+fn stretches_of(events: [Event]) -> List<(Int, Stretch)> {
+  var all = List<(Int, Stretch)>()
+  for position, jam in records_of(events) {
+    for stretch in jam.stretches { all.push((position + 1, stretch)) }
+  }
+
+  all.sorted_by(((_, stretch)) => stretch.start)
+}
+
+// A row's text, and the waiting that it stands for.
+data Row { text: Text, waiting: Int = 0 }
+
+fn tally(rows: [Row], noun: Str) -> Text {
+  "{rows.size.with_noun(noun)}, {amount(rows.sum(row => row.waiting))} of waiting"
+}
+
+fn expected_table(title: Str, headings: Str, noun: Str, rows: [Row], top: Int) -> List<Text> {
+  if rows.is_empty() { return [] }
+  var lines: List<Text> = ["{title}: {tally(rows, noun)}", headings]
+  lines.extend(rows.first_items(top).map(row => row.text))
+  if rows.size > top { lines.push("Not shown: {tally(rows[top..], noun)}") }
+  lines
+}
+
+test "the stalled robots are the model's" (seed: u32, is_faulty: Bool) {
+  events = coarse_log(seed, is_faulty, each(1s, 8s))
+  all = stretches_of(events)
+  var rows = List<Row>()
+  for number in 0..robot_count {
+    stalls = all.filter(((_, stretch)) => stretch.front == :behind(Robot(number)))
+    most = stalls.map(((_, stretch)) => stretch.end - stretch.start).max() else continue
+    (jam, longest) = stalls.filter(((_, stretch)) => stretch.end - stretch.start == most)[0]
+    waiting = stalls.sum(((_, stretch)) => stretch.waiting.micros())
+    where_and_when = "{jam} {wording_for(events).time(longest.start)} {longest.at()}"
+    text = "{number} {stalls.size} {amount(waiting)} {span(most)} {where_and_when}"
+    rows.push(Row { text, waiting })
+  }
+
+  rows.sort_by(row => -row.waiting)
+  headings = "Robot Stalls Waiting Longest Jam Began At"
+  for top in [2, 1000] {
+    expect printed_causes(events, "Stalled robots", top)
+      == expected_table("Stalled robots", headings, "robot", rows, top)
+  }
 }

@@ -88,7 +88,7 @@ pub data Stretch {
   waiting: Duration = 0s,
 }
 
-fn Stretch.at(self) -> Square {
+pub fn Stretch.at(self) -> Square {
   if @front is not :behind(_) { return @waited[@waited.size - 1].0 }
   ranked = @waited.map(((place, _)) => place).sorted_by(place => {
     (-@waited.filter(entry => entry.0 == place).sum(entry => entry.1.micros()), place.x, place.y)

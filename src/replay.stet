@@ -2,7 +2,7 @@
 // moment's events are in, so a state that the floor passes through between them counts for nothing.
 part proofs/past, proofs/replay, proofs/waiting
 
-import ./causes { cause_of }
+import ./causes { Causes, cause_of }
 import ./changes { Change, are_numbered, compare, hands_on }
 import ./events { Event, Robot, Square }
 import ./floor { Fault, Floor, Wait, has_every_double_hold }
@@ -21,6 +21,7 @@ pub type Replay {
   jam_of: Map<Link, JamId> = Map(),  // for each robot and wanted square in `current`
   jams: List<Jam> = [],
   blockages: Blockages = Map(),
+  causes: Causes,
   handovers: Set<Int> = Set(),
   ledger: Ledger,
   pub readonly now: Moment,
@@ -30,7 +31,13 @@ pub type Replay {
 
 // What a whole log comes to. The ledger has no open tabs. `handovers` has the lines of the double
 // holds that every other robot ended at the same moment, which may only be lines out of order.
-pub data Findings { jams: List<Jam>, ledger: Ledger, faults: List<Fault>, handovers: Set<Int> }
+pub data Findings {
+  jams: List<Jam>,
+  causes: Causes,
+  ledger: Ledger,
+  faults: List<Fault>,
+  handovers: Set<Int>,
+}
 
 // Splits events that are in order of time into the runs that share a time.
 pub fn moments(events: [Event]) -> List<[Event]> {
@@ -99,7 +106,7 @@ spec fn are_tabs_of(tabs: Map<Robot, Tab>, current: Map<JamId, Group>) -> Bool {
 pub fn Replay.new(start: Moment) -> Replay {
   claim result.is_sound() and result.log.is_empty()
 
-  Replay { floor: Floor.new(), ledger: Ledger.new(start), now: start }
+  Replay { floor: Floor.new(), causes: Causes.new(), ledger: Ledger.new(start), now: start }
 }
 
 // Applies all the events of one moment, and returns what became of the jams that they touched.
@@ -355,8 +362,8 @@ fn Replay.record(edit self, change: Change) {
 
   if change.before is none {
     @jams.push(Jam.new(change, @now))
-  } else {
-    @jams[Int(change.jam)].record(change, @now, edit @blockages)
+  } else if @jams[Int(change.jam)].record(change, @now, edit @blockages) is some(spell) {
+    @causes.add_stretch(change.jam, spell)
   }
 
   group = change.after else return
@@ -419,7 +426,8 @@ pub fn Replay.finish(take self) -> Findings {
       }
     }
 
-    @jams[Int(jam)].end_spell(group, @now, edit @blockages)
+    spell = @jams[Int(jam)].end_spell(group, @now, edit @blockages)
+    @causes.add_stretch(jam, spell)
     spec tabs = @ledger.tabs
     for at, member in group.members {
       invariant every robot: Robot {
@@ -437,6 +445,7 @@ pub fn Replay.finish(take self) -> Findings {
   if not @ledger.tabs.is_empty() { panic("every tab belongs to a current jam") }
   Findings {
     jams: take @jams,
+    causes: take @causes,
     ledger: take @ledger,
     faults: @floor.faults,
     handovers: take @handovers,
