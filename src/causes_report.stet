@@ -1,5 +1,6 @@
 // The report on what caused a log's waiting, and on whether its rescues helped.
 import unicode
+import ./causes { Rescue, Role }
 import ./ledger { Ledger, Waiting }
 import ./replay { Findings }
 import ./wording { Wording, amount, jam_number, span }
@@ -75,7 +76,34 @@ fn stalled_table(findings: Findings, top: Int, words: Wording) -> Text {
   section("Stalled robots", ranked.size, rows, alignments, from => tally("robot", amounts[from..]))
 }
 
+table role_cell(role: Role) -> Str {
+  :in_circle => "in the circle"
+  :stalled   => "stalled"
+  :in_line   => "in line"
+}
+
+fn rescue_row(rescue: Rescue, words: Wording) -> List<Text> {
+  event = rescue.event
+  who: List<Text> = ["{event.line}", words.time(event.time), words.robot(event.robot)]
+  place = rescue.place else return who + ["-", "-", "in no jam"]
+  who + ["{jam_number(place.jam)}", span(place.after), role_cell(place.role)]
+}
+
+fn rescue_table(rescues: [Rescue], top: Int, words: Wording) -> Text {
+  ranked = rescues.sorted_by(rescue => {
+    (rescue.place is none, -(rescue.place?.after.micros() else 0), rescue.event.line)
+  })
+
+  var rows: List<List<Text>> = [["Line", "Time", "Robot", "Jam", "After", "Was"]]
+  for rescue in ranked.first_items(top) { rows.push(rescue_row(rescue, words)) }
+
+  alignments: List<unicode.Align> = [:right, :left, :left, :right, :right]
+  section("Rescues", ranked.size, rows, alignments, from => ranked[from..].size.with_noun("rescue"))
+}
+
 // Each table has at most `top` rows, and adds up the rest.
 pub fn summary(findings: Findings, top: Int, words: Wording) -> Text {
-  totals(findings.ledger) + stalled_table(findings, top, words)
+  totals(findings.ledger)
+    + stalled_table(findings, top, words)
+    + rescue_table(findings.causes.rescues, top, words)
 }

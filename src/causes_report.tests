@@ -35,3 +35,32 @@ test "a robot's longest stall is the earliest of those that tie, and needn't hav
 test "a robot that's first waited for as the log ends has a row" {
   expect summary_of("9 B request 0,0").contains("A           1       0s       0s    1  08:00:09")
 }
+
+test "a rescue is judged by the jams as they stood before its time" {
+  expect summary_of("""
+    1 B request 0,0
+    2 C request 1,0
+    5 D request 2,0
+    5 D rescue
+    5 C release 1,0
+    5 C rescue
+    5 A request 1,0
+    5 A rescue
+    """)
+    .ends_with("""
+      Rescues: 3 rescues
+      Line  Time      Robot  Jam  After  Was
+        11  08:00:05  C        1     4s  in line
+        13  08:00:05  A        1     4s  stalled
+         9  08:00:05  D        -      -  in no jam
+
+      """)
+}
+
+test "rescues that tie go by their lines, even if the log is out of order" {
+  expect summary_of("9 A rescue\n5 B rescue").ends_with("""
+       6  08:00:09  A        -      -  in no jam
+       7  08:00:05  B        -      -  in no jam
+
+    """)
+}

@@ -456,3 +456,48 @@ test "a line that can't be understood gives no causes" with scenarios {
       == refused("line 3: the event must be request, grant, release or rescue")
   })
 }
+
+test "stalled robots are ranked by their waiting, and then by the first robot" with scenarios {
+  with_tool(() => {
+    log = """
+      time,event,robot,x,y
+      2027-01-05T08:00:00Z,grant,R7,1,1
+      2027-01-05T08:00:00Z,grant,R2,2,1
+      2027-01-05T08:00:00Z,grant,R3,5,5
+      2027-01-05T08:00:00Z,grant,R4,5,6
+      2027-01-05T08:00:00Z,grant,R5,7,7
+      2027-01-05T08:00:00Z,grant,R6,7,8
+      2027-01-05T08:00:00Z,grant,R8,7,9
+      2027-01-05T08:00:05Z,request,R4,5,5
+      2027-01-05T08:00:10Z,request,R2,1,1
+      2027-01-05T08:00:20Z,request,R6,7,7
+      2027-01-05T08:00:20Z,request,R8,7,8
+      2027-01-05T08:00:40Z,release,R2,1,1
+      2027-01-05T08:00:50Z,request,R2,1,1
+      2027-01-05T08:00:55Z,release,R8,7,8
+      2027-01-05T08:00:55Z,release,R6,7,7
+      2027-01-05T08:01:05Z,rescue,R3,,
+      2027-01-05T08:01:05.250Z,grant,R4,5,5
+      2027-01-05T08:01:20Z,release,R2,1,1
+      """
+    expect run_command("causes -", input: log) == CommandResult {
+      stdout: """
+        Behind circles                0s
+        Behind stalled robots      3m10s
+        For free squares          0.250s
+        All waiting            3m10.250s
+
+        Stalled robots: 3 robots, 3m10s of waiting
+        Robot  Stalls  Waiting  Longest  Jam  Began     At
+        R5          1    1m10s      35s    3  08:00:20  (7,7)
+        R7          2    1m00s      30s    2  08:00:10  (1,1)
+        R3          1    1m00s    1m00s    1  08:00:05  (5,5)
+
+        Rescues: 1 rescue
+        Line  Time      Robot  Jam  After  Was
+          17  08:01:05  R3       1  1m00s  stalled
+
+        """,
+    }
+  })
+}

@@ -2,8 +2,8 @@
 // takes its stretches from the model of jams.
 import ./causes_report
 import ./events { Event, Robot }
-import ./model { random_log, robot_count, wording_for }
-import ./model_jams { Stretch, records_of }
+import ./model { random_log, robot_count, wording_for, world_at }
+import ./model_jams { Record, Stretch, records_of }
 import ./replay { replay_all }
 import ./wording { amount, span }
 
@@ -49,6 +49,7 @@ fn stretches_of(events: [Event]) -> List<(Int, Stretch)> {
 data Row { text: Text, waiting: Int = 0 }
 
 fn tally(rows: [Row], noun: Str) -> Text {
+  if noun == "rescue" { return rows.size.with_noun(noun) }
   "{rows.size.with_noun(noun)}, {amount(rows.sum(row => row.waiting))} of waiting"
 }
 
@@ -79,5 +80,50 @@ test "the stalled robots are the model's" (seed: u32, is_faulty: Bool) {
   for top in [2, 1000] {
     expect printed_causes(events, "Stalled robots", top)
       == expected_table("Stalled robots", headings, "robot", rows, top)
+  }
+}
+
+// The number of the jam that the robot was in just before the time, and when its stretch began.
+fn jam_before(records: [Record], robot: Robot, time: Moment) -> (Int, Moment)? {
+  for position, jam in records {
+    stretch =
+      jam.stretches.first_where(stretch => stretch.start < time <= stretch.end) else continue
+    (_, crowd) = jam.crowds.last_where(((since, _)) => since < time) else continue
+    if crowd.robots.has(robot) or crowd.front == :behind(robot) {
+      return (position + 1, stretch.start)
+    }
+  }
+
+  none
+}
+
+test "the rescues are the model's" (seed: u32, is_faulty: Bool) {
+  events = coarse_log(seed, is_faulty, each(1s, 8s))
+  records = records_of(events)
+  var in_jams = List<(Duration, Row)>(), in_none = List<Row>()
+  for event in events.filter(event => event.action is :rescue(_)) {
+    who = "{event.line} {wording_for(events).time(event.time)} {Int(event.robot)}"
+    (jam, start) = jam_before(records, event.robot, event.time) else {
+      in_none.push(Row { text: "{who} - - in no jam" })
+      continue
+    }
+
+    world = world_at(events, event.time - 1us)
+    was: Str = if world.is_in_circle(event.robot) {
+      "in the circle"
+    } else if world.wanted(event.robot) is none {
+      "stalled"
+    } else {
+      "in line"
+    }
+
+    after = event.time - start
+    in_jams.push((after, Row { text: "{who} {jam} {span(after)} {was}" }))
+  }
+
+  rows = in_jams.sorted_by(((after, _)) => -after.micros()).map(((_, row)) => row) + in_none
+  for top in [2, 1000] {
+    expect printed_causes(events, "Rescues", top)
+      == expected_table("Rescues", "Line Time Robot Jam After Was", "rescue", rows, top)
   }
 }

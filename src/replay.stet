@@ -2,7 +2,7 @@
 // moment's events are in, so a state that the floor passes through between them counts for nothing.
 part proofs/past, proofs/replay, proofs/waiting
 
-import ./causes { Causes, cause_of }
+import ./causes { Causes, cause_of, place_in }
 import ./changes { Change, are_numbered, compare, hands_on }
 import ./events { Event, Robot, Square }
 import ./floor { Fault, Floor, Wait, has_every_double_hold }
@@ -176,9 +176,7 @@ fn Replay.apply(edit self, events: [Event]) {
     if @floor.is_repeat(event) { @repeats.push(event.line) }
     @floor.apply(event)
     @log = proof_only(@log + [event])
-    if event.action is :rescue(_) and @jam_of.get(:robot(event.robot)) is some(jam) {
-      @jams[Int(jam)].count_rescue()
-    }
+    if event.action is :rescue(_) { @note_rescue(event) }
   }
 
   for fault in @floor.faults[earlier_faults..] {
@@ -187,6 +185,13 @@ fn Replay.apply(edit self, events: [Event]) {
       @handovers.add(fault.event.line)
     }
   }
+}
+
+// The jams are still as they stood before this moment, whatever its earlier lines did to the floor.
+fn Replay.note_rescue(edit self, event: Event) {
+  jam = @jam_of.get(:robot(event.robot))
+  @causes.add_rescue(event, jam.map(id => place_in(@jams[Int(id)], @current[id].head, event)))
+  if jam is some(id) { @jams[Int(id)].count_rescue() }
 }
 
 // Moves the jams that these events could have changed into `touched`, and returns the robots that
