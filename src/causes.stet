@@ -1,6 +1,6 @@
 // What caused the waiting. It goes by stretches, in each of which one jam has one head.
-import ./events { Event, Robot }
-import ./groups { Head }
+import ./events { Event, Robot, Square }
+import ./groups { Circle, Head }
 import ./jams { Jam, Spell }
 import ./ledger { Cause, JamId }
 
@@ -11,6 +11,16 @@ pub fn cause_of(jam: JamId, head: Head, since: Moment) -> Cause {
     :stalled(robot) => :stalled(robot)
     :free(_) => :free
   }
+}
+
+// A stretch with a circle at its head. If it isn't over, `end` is the log's last time.
+pub data Standoff {
+  jam: JamId,
+  circle: Circle,
+  square: Square,
+  closed: Moment,
+  end: Moment,
+  is_over: Bool,
 }
 
 // How many stretches a robot was the stalled head of, and the longest of them, with its jam.
@@ -37,15 +47,34 @@ pub fn place_in(jam: Jam, head: Head, event: Event) -> Place {
 
 // The waiting itself is in the ledger. A shift has millions of stalls, so they're only summed up.
 pub type Causes {
+  pub readonly standoffs: List<Standoff> = [],  // in the order that they ended
   pub readonly stalls: Map<Robot, Stalls> = Map(),
   pub readonly rescues: List<Rescue> = [],  // in the order that they happened
 }
 
 pub fn Causes.new() -> Causes { Causes {} }
 
-// Stretches come in the order that they end, so the earlier of a robot's stalls wins a tie.
-pub fn Causes.add_stretch(edit self, jam: JamId, spell: Spell) {
-  :stalled(robot) = spell.head else return
+// Stretches come in the order that they end, and those that outlast the log come last.
+pub fn Causes.add_stretch(edit self, jam: JamId, spell: Spell, is_over: Bool) {
+  match spell.head {
+    :standoff(circle) => {
+      end = spell.start + spell.lasted
+      @standoffs.push(Standoff {
+        jam,
+        circle,
+        square: spell.square,
+        closed: spell.start,
+        end,
+        is_over,
+      })
+    }
+    :stalled(robot) => @add_stall(robot, jam, spell)
+    :free(_) => {}
+  }
+}
+
+// The earlier of two stalls wins a tie.
+fn Causes.add_stall(edit self, robot: Robot, jam: JamId, spell: Spell) {
   edit stalls = @stalls.get_or_insert_by(robot, () => Stalls { count: 0, jam, longest: spell })
   stalls.count += 1
   if spell.lasted > stalls.longest.lasted { (stalls.jam, stalls.longest) = (jam, spell) }
@@ -53,4 +82,32 @@ pub fn Causes.add_stretch(edit self, jam: JamId, spell: Spell) {
 
 pub fn Causes.add_rescue(edit self, event: Event, place: Place?) {
   @rescues.push(Rescue { event, place })
+}
+
+// For each standoff, the first robot of its circle that was rescued at the time that it ended.
+pub fn Causes.rescued_robots(self) -> List<Robot?> {
+  var first = Map<(JamId, Moment), Robot>()
+  for rescue in @rescues {
+    if rescue.place is some(place) and place.role is :in_circle {
+      _ = first.get_or_insert((place.jam, rescue.event.time), rescue.event.robot)
+    }
+  }
+
+  @standoffs.map(standoff => if standoff.is_over {
+    first.get((standoff.jam, standoff.end))
+  } else {
+    none
+  })
+}
+
+// For each standoff, the time from its end until a robot of its circle is next in one. A robot is
+// in one circle at a time, so its next circle is the next in the list that has it.
+pub fn Causes.times_until_again(self) -> List<Duration?> {
+  var gaps = List<Duration?>(), next_closed = Map<Robot, Moment>()
+  for standoff in reverse @standoffs {
+    next = standoff.circle.robots.filter_map(robot => next_closed.put(robot, standoff.closed)).min()
+    gaps.push(next.map(closed => closed - standoff.end))
+  }
+
+  gaps.reversed()
 }

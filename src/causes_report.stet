@@ -1,8 +1,10 @@
 // The report on what caused a log's waiting, and on whether its rescues helped.
 import unicode
-import ./causes { Rescue, Role }
+import ./causes { Rescue, Role, Standoff }
+import ./events { Robot }
 import ./ledger { Ledger, Waiting }
 import ./replay { Findings }
+import ./report { circle_cell }
 import ./wording { Wording, amount, jam_number, span }
 
 data Shares { circles: Waiting = 0, stalled: Waiting = 0, free: Waiting = 0 }
@@ -51,6 +53,43 @@ fn section(
 
 fn tally(noun: Str, amounts: [Waiting]) -> Text {
   "{amounts.size.with_noun(noun)}, {amount(amounts.sum())} of waiting"
+}
+
+fn ended_cell(standoff: Standoff, rescued: Robot?, words: Wording) -> Text {
+  if rescued is some(robot) { return "rescue of {words.robot(robot)}" }
+  if standoff.is_over { "otherwise" } else { "not yet" }
+}
+
+fn standoff_table(findings: Findings, top: Int, words: Wording) -> Text {
+  standoffs = findings.causes.standoffs
+  waiting =
+    standoffs.map(standoff => findings.ledger.put_down_to(:circle(standoff.jam, standoff.closed)))
+  rescued = findings.causes.rescued_robots()
+  again = findings.causes.times_until_again()
+
+  var ranked = List.filled_by(standoffs.size, at => at)
+  ranked.sort_by(at => (-waiting[at], standoffs[at].closed, Int(standoffs[at].jam)))
+  amounts = ranked.map(at => waiting[at])
+
+  var rows: List<List<Text>> = [
+    ["Jam", "Closed", "Stood", "Waiting", "At", "Circle", "Ended", "Again"],
+  ]
+  for at in ranked.first_items(top) {
+    standoff = standoffs[at]
+    rows.push([
+      "{jam_number(standoff.jam)}",
+      words.time(standoff.closed),
+      span(standoff.end - standoff.closed),
+      amount(waiting[at]),
+      "{standoff.square}",
+      circle_cell(standoff.circle, words),
+      ended_cell(standoff, rescued[at], words),
+      again[at].map(gap => span(gap)) else "-",
+    ])
+  }
+
+  alignments: List<unicode.Align> = [:right, :left, :right, :right, :left, :left, :left, :right]
+  section("Standoffs", ranked.size, rows, alignments, from => tally("circle", amounts[from..]))
 }
 
 fn stalled_table(findings: Findings, top: Int, words: Wording) -> Text {
@@ -104,6 +143,7 @@ fn rescue_table(rescues: [Rescue], top: Int, words: Wording) -> Text {
 // Each table has at most `top` rows, and adds up the rest.
 pub fn summary(findings: Findings, top: Int, words: Wording) -> Text {
   totals(findings.ledger)
+    + standoff_table(findings, top, words)
     + stalled_table(findings, top, words)
     + rescue_table(findings.causes.rescues, top, words)
 }

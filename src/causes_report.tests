@@ -64,3 +64,34 @@ test "rescues that tie go by their lines, even if the log is out of order" {
 
     """)
 }
+
+const circle = "1 A request 1,0\n1 B request 0,0\n"
+
+test "a circle that opens and closes again is two standoffs" {
+  expect summary_of("{circle}3 B release 0,0\n7 B request 0,0\n9 D release 3,0").contains("""
+      1  08:00:01     2s       4s  (0,0)  A B     otherwise     4s
+      1  08:00:07     2s       4s  (0,0)  A B     not yet        -
+
+    """)
+}
+
+test "a rescue that leaves the circle standing doesn't end its standoff" {
+  expect summary_of("{circle}5 B rescue 1,0\n5 B request 0,0").contains("""
+    Standoffs: 1 circle, 8s of waiting
+    Jam  Closed    Stood  Waiting  At     Circle  Ended    Again
+      1  08:00:01     4s       8s  (0,0)  A B     not yet      -
+    """)
+}
+
+test "a circle that closes as the log ends isn't ended by that time's rescue" {
+  expect summary_of("{circle}1 C request 1,0\n5 A rescue\n5 B request 2,0").contains("""
+      1  08:00:01     4s      12s  (0,0)  A B     rescue of A     0s
+      1  08:00:05     0s       0s  (1,0)  B C     not yet          -
+
+    """)
+}
+
+test "a robot that was only in line doesn't make a standoff come again" {
+  text = summary_of("{circle}1 C request 1,0\n5 A release 1,0\n6 C request 3,0\n6 D request 2,0")
+  expect text.contains("A B     otherwise      -\n") and text.contains("C D     not yet")
+}

@@ -127,3 +127,40 @@ test "the rescues are the model's" (seed: u32, is_faulty: Bool) {
       == expected_table("Rescues", "Line Time Robot Jam After Was", "rescue", rows, top)
   }
 }
+
+test "the standoffs are the model's" (seed: u32, is_faulty: Bool) {
+  events = coarse_log(seed, is_faulty, each(1s, 8s))
+  records = records_of(events)
+  all = stretches_of(events)
+  var rows = List<Row>()
+  for position, (jam, stretch) in all {
+    :circle(robots) = stretch.front else continue
+    is_going = not records[jam - 1].is_over and records[jam - 1].stretches.last() == stretch
+    rescue = events.first_where(event => {
+      event.action is :rescue(_) and event.time == stretch.end and robots.has(event.robot)
+    })
+
+    ended: Text = match rescue {
+      _ if is_going => "not yet"
+      some(event) => "rescue of {Int(event.robot)}"
+      none => "otherwise"
+    }
+
+    next = all[position + 1..].first_where(((_, later)) => {
+      later.front is :circle(others) and others.any(robot => robots.has(robot))
+    })
+
+    again: Text = if next is some((_, later)) { span(later.start - stretch.end) } else { "-" }
+    period = "{wording_for(events).time(stretch.start)} {span(stretch.end - stretch.start)}"
+    circle = "{stretch.at()} {stretch.front.listing().1}"
+    text = "{jam} {period} {span(stretch.waiting)} {circle} {ended} {again}"
+    rows.push(Row { text, waiting: stretch.waiting.micros() })
+  }
+
+  rows.sort_by(row => -row.waiting)
+  headings = "Jam Closed Stood Waiting At Circle Ended Again"
+  for top in [2, 1000] {
+    expect printed_causes(events, "Standoffs", top)
+      == expected_table("Standoffs", headings, "circle", rows, top)
+  }
+}

@@ -230,7 +230,7 @@ fn Record.outcome(self) -> Text {
 fn names(robots: [Robot]) -> List<Text> { robots.map(robot => "{Int(robot)}") }
 
 // The title of the report's table that a jam with this head is in, and its cell there.
-fn Front.listing(self) -> (Text, Text) {
+pub fn Front.listing(self) -> (Text, Text) {
   match self {
     :circle(robots) => {
       more = if robots.size > 4 { " +{robots.size - 4}" } else { "" }

@@ -368,7 +368,7 @@ fn Replay.record(edit self, change: Change) {
   if change.before is none {
     @jams.push(Jam.new(change, @now))
   } else if @jams[Int(change.jam)].record(change, @now, edit @blockages) is some(spell) {
-    @causes.add_stretch(change.jam, spell)
+    @causes.add_stretch(change.jam, spell, is_over: true)
   }
 
   group = change.after else return
@@ -432,7 +432,7 @@ pub fn Replay.finish(take self) -> Findings {
     }
 
     spell = @jams[Int(jam)].end_spell(group, @now, edit @blockages)
-    @causes.add_stretch(jam, spell)
+    @causes.add_stretch(jam, spell, is_over: false)
     spec tabs = @ledger.tabs
     for at, member in group.members {
       invariant every robot: Robot {

@@ -1,7 +1,7 @@
 // The report on a whole log: its totals, and its worst jams of each kind.
 import unicode
 import ./events { Event, Evidence }
-import ./groups { Head }
+import ./groups { Circle, Head }
 import ./jams { Jam }
 import ./ledger { JamId, Ledger, Waiting }
 import ./replay { Findings }
@@ -24,13 +24,15 @@ fn kind_of(jam: Jam) -> Kind {
 // A longer circle is cut short in the table, and is given in full in the jam's history.
 const max_circle_names = 4
 
+pub fn circle_cell(circle: Circle, words: Wording) -> Text {
+  names = circle.robots.first_items(max_circle_names).map(robot => words.robot(robot))
+  more = circle.robots.size - names.size
+  if more > 0 { "{names.join(" ")} +{more}" } else { names.join(" ") }
+}
+
 fn head_cell(head: Head, words: Wording) -> Text {
   match head {
-    :standoff(circle) => {
-      names = circle.robots.first_items(max_circle_names).map(robot => words.robot(robot))
-      more = circle.robots.size - names.size
-      if more > 0 { "{names.join(" ")} +{more}" } else { names.join(" ") }
-    }
+    :standoff(circle) => circle_cell(circle, words)
     :stalled(robot) => words.robot(robot)
     :free(_) => "a grant"
   }
