@@ -123,4 +123,14 @@ histories = run("history", "shift.csv", "--min-waiting", "1s")
 standoffs = re.search(r"^Standoffs: ([\d,]+)", report, re.M)[1].replace(",", "")
 assert histories.count(": a standoff of ") == int(standoffs)
 
+causes = run("causes", "shift.csv", "--top", "1000000")
+assert total(r"^(?:Behind|For free) .* (\S+)$", causes) == waited
+assert total(r"^All waiting +(\S+)$", causes) == waited
+circles, stalled, rescues = causes.split("\n\n")[1:4]
+assert total(r"^ *\d+ +\S+ +\S+ +(\S+) ", circles) == total(r"^Behind circles +(\S+)$", causes)
+assert total(r"^R\d+ +\d+ +(\S+) ", stalled) == total(r"^Behind stalled robots +(\S+)$", causes)
+assert len(circles.splitlines()[2:]) >= int(standoffs)
+with open("shift.csv") as log:
+    assert len(rescues.splitlines()[2:]) == sum(",rescue," in line for line in log)
+
 assert "Jam " in run("map", "shift.csv", "00:10:00")
