@@ -4,8 +4,18 @@ import ./groups { Circle, Head }
 import ./jams { Jam, Spell }
 import ./ledger { Cause, JamId }
 
-// The cause of the waiting in a jam that has had this head since that time.
+// Whether the cause is the head that the jam has had since that time.
+pub spec fn is_cause_of(cause: Cause, jam: JamId, head: Head, since: Moment) -> Bool {
+  match cause {
+    :circle(of_jam, closed) => head is :standoff(_) and of_jam == jam and closed == since
+    :stalled(robot) => head == :stalled(robot)
+    :free => head is :free(_)
+  }
+}
+
 pub fn cause_of(jam: JamId, head: Head, since: Moment) -> Cause {
+  claim is_cause_of(result, jam, head, since)
+
   match head {
     :standoff(_) => :circle(jam, since)
     :stalled(robot) => :stalled(robot)

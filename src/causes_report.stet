@@ -10,6 +10,14 @@ import ./wording { Wording, amount, jam_number, span }
 data Shares { circles: Waiting = 0, stalled: Waiting = 0, free: Waiting = 0 }
 
 fn shares_of(ledger: Ledger) -> Shares {
+  // Each cause is counted once, under its own kind.
+  claim result.circles + result.stalled + result.free == ledger.by_cause.values().sum()
+  spec entries = ledger.by_cause.entry_list()
+  claim result.circles
+    == entries.sum(entry => if entry.key is :circle(_, _) { entry.value } else { 0 })
+  claim result.stalled
+    == entries.sum(entry => if entry.key is :stalled(_) { entry.value } else { 0 })
+
   var shares = Shares {}
   for cause, waiting in ledger.by_cause {
     match cause {

@@ -95,6 +95,9 @@ fn Jam.advance(edit self, group: Group, time: Moment, edit blockages: Blockages)
 // Brings the jam up to `time`, at which it stops having this group's head or the log ends.
 pub fn Jam.end_spell(edit self, group: Group, time: Moment, edit blockages: Blockages) -> Spell {
   claim @head_since == time
+  claim result.head == group.head
+    and result.start == old @head_since
+    and result.lasted == time - result.start
   claim @cause == old @cause or (@cause.head == group.head and @cause.start == old @head_since)
 
   // A jam that ever had a circle is put down to one.

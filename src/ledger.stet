@@ -24,6 +24,7 @@ pub type Ledger {
 }
   claim @total == @by_jam.values().sum() + unsettled(@tabs, @now_micros)
   claim @total == @by_square.values().sum() + unsettled(@tabs, @now_micros)
+  claim @total == @by_cause.values().sum() + unsettled(@tabs, @now_micros)
 
 // The time that has run up on the open tabs.
 spec fn unsettled(tabs: Map<Robot, Tab>, now_micros: Int) -> Int {
@@ -57,10 +58,21 @@ pub spec fn Ledger.tab_count(self, jam: JamId) -> Int {
   @tabs.values().count(tab => tab.jam == jam)
 }
 
+// All of the waiting that the cause has led to so far, including that on open tabs.
+pub spec fn Ledger.owed_for(self, cause: Cause) -> Int {
+  opened = @tabs.values().sum(tab => if tab.cause == cause { tab.since_micros } else { 0 })
+  @put_down_to(cause) + @robots_behind(cause) * @now_micros - opened
+}
+
+pub spec fn Ledger.robots_behind(self, cause: Cause) -> Int {
+  @tabs.values().count(tab => tab.cause == cause)
+}
+
 pub spec fn Ledger.owes_the_same(self, other: Ledger) -> Bool {
   @total == other.total
     and @now_micros == other.now_micros
-    and every jam: JamId { @owed_by(jam) == other.owed_by(jam) }
+    and (every jam: JamId { @owed_by(jam) == other.owed_by(jam) })
+    and every cause: Cause { @owed_for(cause) == other.owed_for(cause) }
 }
 
 pub fn Ledger.advance(edit self, to: Moment) {
@@ -69,6 +81,11 @@ pub fn Ledger.advance(edit self, to: Moment) {
   claim identical(self, Ledger { ..old self, total: @total, now_micros: to.micros() })
   claim every jam: JamId {
     @owed_by(jam) == (old self).owed_by(jam) + @tab_count(jam) * (to.micros() - old @now_micros)
+  }
+
+  claim every cause: Cause {
+    @owed_for(cause)
+      == (old self).owed_for(cause) + @robots_behind(cause) * (to.micros() - old @now_micros)
   }
 
   @total += i128(@tabs.size) * (to.micros() - @now_micros)
@@ -101,6 +118,12 @@ pub fn Ledger.close(edit self, robot: Robot) {
   claim every square: Square {
     (@by_square.get(square) else 0) - ((old @by_square).get(square) else 0)
       == if square == closed.square { @now_micros - closed.since_micros } else { 0 }
+  }
+
+  // So does its cause.
+  claim every cause: Cause {
+    @put_down_to(cause) - (old self).put_down_to(cause)
+      == if cause == closed.cause { @now_micros - closed.since_micros } else { 0 }
   }
 
   claim @owes_the_same(old self)

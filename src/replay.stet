@@ -2,7 +2,7 @@
 // moment's events are in, so a state that the floor passes through between them counts for nothing.
 part proofs/past, proofs/replay, proofs/waiting
 
-import ./causes { Causes, cause_of, place_in }
+import ./causes { Causes, cause_of, is_cause_of, place_in }
 import ./changes { Change, are_numbered, compare, hands_on }
 import ./events { Event, Robot, Square }
 import ./floor { Fault, Floor, Wait, has_every_double_hold }
@@ -12,7 +12,7 @@ import ./groups {
   jam_is_closed,
 }
 import ./jams { Blockages, Jam }
-import ./ledger { JamId, Ledger, Tab }
+import ./ledger { Cause, JamId, Ledger, Tab }
 import ./meaning { holder_in, is_circle_in, up_to, waiting_count, waiting_micros, wanted_in }
 
 pub type Replay {
@@ -59,6 +59,7 @@ pub spec fn Replay.is_sound(self) -> Bool {
     and @ledger.tabs.size == @floor.waits.size
     and @ledger.total == waiting_micros(@log)
     and are_tabs_of(@ledger.tabs, @current)
+    and @blames_its_heads()
     and is_index_of(@jam_of, @current)
     and @is_up_to_date()
     and @has_true_past()
@@ -103,6 +104,17 @@ spec fn are_tabs_of(tabs: Map<Robot, Tab>, current: Map<JamId, Group>) -> Bool {
     }
 }
 
+// Whether each tab's cause is the head that its jam has now.
+spec fn Replay.blames_its_heads(self) -> Bool {
+  every robot: Robot {
+    if @ledger.tabs.get(robot) is some(tab) {
+      @current.get(tab.jam) is some(group)
+        and @jams.get(Int(tab.jam)) is some(jam)
+        and is_cause_of(tab.cause, tab.jam, group.head, jam.head_since)
+    }
+  }
+}
+
 pub fn Replay.new(start: Moment) -> Replay {
   claim result.is_sound() and result.log.is_empty()
 
@@ -124,6 +136,12 @@ pub fn Replay.step(edit self, events: [Event]) -> List<Change> {
   claim every jam: JamId {
     @ledger.owed_by(jam) - (old @ledger).owed_by(jam)
       == size_of(old @current, jam) * (@now.micros() - (old @now).micros())
+  }
+
+  // So is each cause, for the robots that were behind it.
+  claim every cause: Cause {
+    @ledger.owed_for(cause) - (old @ledger).owed_for(cause)
+      == (old @ledger).robots_behind(cause) * (@now.micros() - (old @now).micros())
   }
 
   prove every jam: JamId { @ledger.tab_count(jam) == size_of(@current, jam) } by {
@@ -395,6 +413,7 @@ fn Replay.record(edit self, change: Change) {
       @ledger.tabs.get(done.robot) is some(tab)
         and tab.jam == change.jam
         and tab.square == done.bottleneck
+        and tab.cause == cause
     }
 
     @ledger.open(member.robot, change.jam, member.bottleneck, cause)
@@ -412,6 +431,11 @@ pub fn Replay.finish(take self) -> Findings {
   claim result.ledger.by_square.values().sum() == result.ledger.total
   claim every jam: JamId {
     result.ledger.charged_to(jam) == (old self).ledger.owed_by(jam)
+  }
+
+  claim result.ledger.by_cause.values().sum() == result.ledger.total
+  claim every cause: Cause {
+    result.ledger.put_down_to(cause) == (old self).ledger.owed_for(cause)
   }
 
   claim every jam in result.jams { was_true((old self).log, jam.cause.head, jam.cause.start) }
@@ -459,11 +483,14 @@ pub fn Replay.finish(take self) -> Findings {
 
 // Replays all the events, and shows `watch` the replay, the events and the changes of each moment.
 pub fn replay_all<E>(events: [Event], watch: fn(Replay, [Event], [Change]) fails E) -> Findings {
-  // The jams' waiting adds up to all the waiting that there was, and so does the squares'.
+  // The jams' waiting adds up to all the waiting that there was, and so do the squares' and
+  // the causes'.
   claim if succeeds { result.ledger.by_jam.values().sum() == result.ledger.total }
   claim if succeeds {
     result.ledger.by_square.values().sum() == result.ledger.total
   }
+
+  claim if succeeds { result.ledger.by_cause.values().sum() == result.ledger.total }
 
   // That total is the log's own.
   claim if succeeds { result.ledger.total == waiting_micros(events) }

@@ -22,7 +22,7 @@ spec fn was_closed(before: Ledger, after: Ledger, robot: Robot) -> Bool {
 // Whether the tabs and the index agree with the current jams, as they do even partway through a
 // step.
 spec fn Replay.is_tidy(self) -> Bool {
-  are_tabs_of(@ledger.tabs, @current) and is_index_of(@jam_of, @current)
+  are_tabs_of(@ledger.tabs, @current) and @blames_its_heads() and is_index_of(@jam_of, @current)
 }
 
 spec fn names_robot(events: [Event], robot: Robot) -> Bool {
