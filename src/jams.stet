@@ -118,6 +118,12 @@ pub fn Jam.record(edit self, change: Change, time: Moment, edit blockages: Block
     == if change.after?.head == change.before?.head { old @head_since } else { time }
   claim @cause == old @cause
     or (@cause.head == change.before?.head and @cause.start == old @head_since)
+  claim (result is none) == (change.after?.head == change.before?.head)
+  claim if result is some(spell) {
+    spell.head == change.before?.head
+      and spell.start == old @head_since
+      and spell.lasted == time - spell.start
+  }
 
   before = change.before else panic("only a new jam has no past")
   if change.after is some(after) {

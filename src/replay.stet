@@ -2,7 +2,7 @@
 // moment's events are in, so a state that the floor passes through between them counts for nothing.
 part proofs/past, proofs/replay, proofs/waiting
 
-import ./causes { Causes, cause_of, is_cause_of, place_in }
+import ./causes { Causes, Standoff, cause_of, is_cause_of, place_in }
 import ./changes { Change, are_numbered, compare, hands_on }
 import ./events { Event, Robot, Square }
 import ./floor { Fault, Floor, Wait, has_every_double_hold }
@@ -74,6 +74,21 @@ pub spec fn was_true(log: [Event], head: Head, time: Moment) -> Bool {
     :stalled(robot) => wanted_in(then, robot) is none
     :free(square) => holder_in(then, square) is none
   }
+}
+
+// Whether it was so at every time from `start` until just before `end`.
+pub spec fn stayed_true(log: [Event], head: Head, start: Moment, end: Moment) -> Bool {
+  every time: Moment {
+    if start <= time < end { was_true(log, head, time) }
+  }
+}
+
+// Whether the circle was whole as it closed and until its end, and at its end too if it isn't over.
+pub spec fn stood_whole(log: [Event], standoff: Standoff) -> Bool {
+  head = Head.standoff(standoff.circle)
+  was_true(log, head, standoff.closed)
+    and stayed_true(log, head, standoff.closed, standoff.end)
+    and (standoff.is_over or was_true(log, head, standoff.end))
 }
 
 // Whether each group is a true head on this floor, and exactly the robots whose waits lead to it.
@@ -164,7 +179,9 @@ pub fn Replay.step(edit self, events: [Event]) -> List<Change> {
   proof jams_differ(@floor, found)
   changes = compare(touched, groups, @jams.size)
   proof are_ready(@floor, @ledger.tabs, found, changes)
-  prove every group in found { has_stood(@log, @now, group.head, @now) } by {
+  prove every group in found {
+    has_stood(@log, @now, group.head, @now) and has_lasted(@log, @now, group.head, @now, @now)
+  } by {
     head_is_true_now(self, group.head)
   }
 
@@ -183,13 +200,15 @@ fn Replay.apply(edit self, events: [Event]) {
   proved require @floor.follows(@log)
   claim @log == old @log + events and @floor.follows(@log)
   claim changes_only(old @floor, @floor, events)
-  claim has_same_heads(old @jams, @jams)
+  claim has_same_heads(old @jams, @jams) and @causes.standoffs == old @causes.standoffs
 
   earlier_faults = @floor.faults.size
   @repeats.clear()
   for at, event in events {
     invariant @log == old @log + events[..at] and @floor.follows(@log)
     invariant changes_only(old @floor, @floor, events[..at]) and has_same_heads(old @jams, @jams)
+
+    invariant @causes.standoffs == old @causes.standoffs
 
     if @floor.is_repeat(event) { @repeats.push(event.line) }
     @floor.apply(event)
@@ -439,8 +458,10 @@ pub fn Replay.finish(take self) -> Findings {
   }
 
   claim every jam in result.jams { was_true((old self).log, jam.cause.head, jam.cause.start) }
+  claim every standoff in result.causes.standoffs { stood_whole((old self).log, standoff) }
 
   for jam, group in @current {
+    invariant every standoff in @causes.standoffs { has_stood_whole(@log, @now, standoff) }
     invariant @ledger.owes_the_same((old self).ledger)
     invariant @jams.size == (old self).jams.size
     invariant every each_jam in @jams {
@@ -455,6 +476,7 @@ pub fn Replay.finish(take self) -> Findings {
       }
     }
 
+    proof head_is_true_now(self, group.head)
     spell = @jams[Int(jam)].end_spell(group, @now, edit @blockages)
     @causes.add_stretch(jam, spell, is_over: false)
     spec tabs = @ledger.tabs
@@ -501,6 +523,11 @@ pub fn replay_all<E>(events: [Event], watch: fn(Replay, [Event], [Change]) fails
   // All the waits in a standoff's circle existed together, at the time when it's said to begin.
   claim if succeeds {
     every jam in result.jams { was_true(events, jam.cause.head, jam.cause.start) }
+  }
+
+  // Each circle in the list of standoffs stood whole for all of the time that's given for it.
+  claim if succeeds {
+    every standoff in result.causes.standoffs { stood_whole(events, standoff) }
   }
 
   var replay = Replay.new(events.first()?.time else Moment.epoch())
