@@ -106,9 +106,6 @@ proof fn head_lasts(
 
   prove every time: Moment {
     if start <= time < next { was_true(log + events, head, time) }
-  } by {
-    prove identical(up_to(log + events, time), up_to(log, time))
-    if time >= now { prove identical(up_to(log, time), up_to(log, now)) }
   }
 }
 
@@ -124,12 +121,6 @@ proof fn what_lasted_stays(
   require has_lasted(log, now, head, start, end), now < next
   require every event in events { event.time == next }
   claim has_lasted(log + events, next, head, start, end)
-
-  prove every time: Moment {
-    if start <= time < end { was_true(log + events, head, time) }
-  } by {
-    prove identical(up_to(log + events, time), up_to(log, time))
-  }
 }
 
 proof fn head_is_true_now(replay: Replay, head: Head) {
