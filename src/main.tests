@@ -724,3 +724,21 @@ test "the causes end with the faults in the evidence" with scenarios {
     }
   })
 }
+
+test "the first robot rescued goes by the nanosecond, and the rescues by line" with scenarios {
+  with_tool(() => {
+    circle = csv_of("0 R1 grant 0,0\n0 R2 grant 1,0\n1 R1 request 1,0\n1 R2 request 0,0")
+    run = run_command(
+      "causes -",
+      input: circle + """
+        2027-01-05T08:00:05.0000009Z,rescue,R1,,
+        2027-01-05T08:00:05.0000001Z,rescue,R2,,
+        """,
+    )
+    expect run.stdout.contains("R1 R2   rescue of R2") and run.stdout.ends_with("""
+         6  08:00:05  R1       1     4s  in the circle
+         7  08:00:05  R2       1     4s  in the circle
+
+      """)
+  })
+}
