@@ -48,8 +48,8 @@ None.
 - A stretch goes on if its jam has the same head after all the lines of a time. So a robot that's
   rescued, set down and back in the same circle at one time doesn't end that standoff.
 - A head that first appears at the log's last time has a stretch of 0s, which `causes` counts.
-- In `causes`, a standoff's `Again` goes by the robots of its circle, and not by those in line behind
-  it. Of several that are rescued as it ends, the first is the one whose line is sorted first.
+- In `causes`, a standoff's `Again` goes by the robots of its circle, and not by those in line
+  behind it. Of several that are rescued as it ends, the first is the one whose line is sorted first.
 - A second grant to a robot whose hold isn't overtaken changes nothing.
 - If two robots get one square at the same time, the hold on the earlier line is overtaken.
 - A request that's made before its robot's hold is overtaken is no wait, and doesn't become one when
