@@ -1,7 +1,10 @@
 # Notes
 
 ## Open questions
-None.
+- **Should a standoff at a station be counted as a line there?** The ticket for `--station` says
+  that every jam whose `At` is a station is just a line, and none of its cases has a circle there.
+  That would pass a deadlock off as a queue, against rule 4, which the ticket doesn't name. So a jam
+  that ever had a circle stays under Standoffs, and isn't counted in its station's row.
 
 ## Rules that must always hold
 1. A standoff is reported only when all the waits in its circle existed at the same moment.
@@ -16,6 +19,9 @@ None.
 8. Each second of waiting is charged to exactly one cause, the head that it was behind in that
    second, so the causes add up to the report's total.
 9. A circle is listed only for a time throughout which it stood whole.
+10. The report counts each jam in exactly one table, so the titles add up to its total.
+11. Without `--station`, no jam or square is set apart. With it, the report's first four lines, the
+    jams' numbers, the other squares' figures and the list of faults are the same.
 
 ## Other rules that a user would notice
 - The log's format, what a rescue does and which squares are intersections are as README.md says.
@@ -44,6 +50,11 @@ None.
 - Any other jam's `At` is taken just before that stretch ends, or at the log's end if it's still
   going on. It's the free square at the head, or the square of the circle's first robot that the
   circle wants.
+- A jam with no circle is a line at a station if its `At` is one, whether its head is a stalled
+  robot or a free square. All of its waiting goes there, even what was behind its other heads. A jam
+  that only passes through a station stays where it is.
+- A station leaves the tables of worst squares even if a standoff wanted it.
+- A station's coordinates are read as the log's are, so each may have a sign, and spaces around it.
 - A jam's rescues are those of its waiting robots, and of the stalled robot at its head.
 - A stretch goes on if its jam has the same head after all the lines of a time. So a robot that's
   rescued, set down and back in the same circle at one time doesn't end that standoff.
