@@ -85,8 +85,11 @@ fn Traffic.ranking(
   "\n{title}\n{unicode.format_table(rows, [:left, :right, :right, :right, :right])}"
 }
 
-pub fn Traffic.worst_squares(self, ledger: Ledger, top: Int) -> Text {
-  var ranked = ledger.by_square.filter((_, waiting) => waiting > 0).into_list()
+// Stations aren't ranked, but their waiting is still part of the total that each share is of.
+pub fn Traffic.worst_squares(self, ledger: Ledger, stations: Set<Square>, top: Int) -> Text {
+  var ranked = ledger.by_square
+    .filter((square, waiting) => waiting > 0 and not stations.has(square))
+    .into_list()
   ranked.sort_by(((square, waiting)) => (-waiting, square.x, square.y))
   crossings = ranked.filter(((square, _)) => @sides(square) >= min_intersection_sides)
   others = ranked.filter(((square, _)) => @sides(square) < min_intersection_sides)

@@ -13,21 +13,23 @@ fn observe_all(script: Str) -> (Traffic, Ledger) {
   (traffic, findings.ledger)
 }
 
+const two_lines = """
+  0 A grant 1,0
+  0 A grant 1,1
+  0 B grant 0,1
+  0 C grant 2,1
+  0 D grant 3,1
+  0 E grant 7,7
+  10 B request 1,1
+  10 C request 1,1
+  10 D request 2,1
+  10 F request 7,7
+  20 A release 1,0
+  """
+
 test "a whole line's waiting is put down to the square at its front" {
-  (traffic, ledger) = observe_all("""
-    0 A grant 1,0
-    0 A grant 1,1
-    0 B grant 0,1
-    0 C grant 2,1
-    0 D grant 3,1
-    0 E grant 7,7
-    10 B request 1,1
-    10 C request 1,1
-    10 D request 2,1
-    10 F request 7,7
-    20 A release 1,0
-    """)
-  expect traffic.worst_squares(ledger, 10) == """
+  (traffic, ledger) = observe_all(two_lines)
+  expect traffic.worst_squares(ledger, Set(), 10) == """
 
     Worst intersections
     Square  Sides  Waiting  Share  Standoffs
@@ -38,6 +40,29 @@ test "a whole line's waiting is put down to the square at its front" {
     (7,7)       0      10s    25%          0
 
     """
+}
+
+test "a station leaves either table, and the other squares keep their shares" {
+  (traffic, ledger) = observe_all(two_lines)
+  expect traffic.worst_squares(ledger, Set.of([square(1, 1)]), 10) == """
+
+    Worst squares elsewhere
+    Square  Sides  Waiting  Share  Standoffs
+    (7,7)       0      10s    25%          0
+
+    """
+  expect traffic.worst_squares(ledger, Set.of([square(7, 7)]), 10) == """
+
+    Worst intersections
+    Square  Sides  Waiting  Share  Standoffs
+    (1,1)       3      30s    75%          0
+
+    """
+}
+
+test "a station doesn't use up a row" {
+  (traffic, ledger) = observe_all("0 A request 9,0\n1 B request 5,1\n2 C request 0,0")
+  expect traffic.worst_squares(ledger, Set.of([square(9)]), 1).contains("\n(5,1) ")
 }
 
 test "a standoff counts once for each square of its circle, however its lines change" {
@@ -76,7 +101,7 @@ test "squares are ranked by their waiting, and then by x and y, as far as the li
     3 F request 1,1
     """)
   top = each(2, 10)
-  rows = traffic.worst_squares(ledger, top).lines()
+  rows = traffic.worst_squares(ledger, Set(), top).lines()
   expect rows[3..].map(row => row.cut(' ').0).join(" ")
     == ["(9,0)", "(4,2)", "(5,0)", "(5,1)", "(0,0)"].first_items(top).join(" ")
 }

@@ -13,6 +13,7 @@ import ./reading
 import ./replay { Findings, replay_all }
 import ./report
 import ./snapshot
+import ./stations { Station }
 import ./wording { Wording }
 
 // Rebuilds warehouse robot traffic jams from a log of floor square requests.
@@ -24,7 +25,7 @@ type Command =
   // list the worst jams and intersections
   | report(log: cli.FileOrDash, ReportOptions)
   // say what caused the waiting, and whether rescues helped
-  | causes(log: cli.FileOrDash, ReportOptions)
+  | causes(log: cli.FileOrDash, CausesOptions)
   // tell the history of these jams, or of all of them
   | history(log: cli.FileOrDash, jams: List<Int>, HistoryOptions)
   // draw every jam as it stood at one time
@@ -33,10 +34,17 @@ type Command =
 type RowCount = Int where it >= 1
 
 data ReportOptions {
+  top: RowCount = 10,       // how many rows each table may have
+  stations: List<Station>,  // a square where robots queue by design
+}
+
+ReportOptions is cli.Cli { top as "--top N", stations as "--station X,Y" }
+
+data CausesOptions {
   top: RowCount = 10,  // how many rows each table may have
 }
 
-ReportOptions is cli.Cli { top as "--top N" }
+CausesOptions is cli.Cli { top as "--top N" }
 
 data HistoryOptions {
   min_waiting: Duration = 0s,  // leave out jams with less waiting than this, such as 90s
@@ -81,16 +89,17 @@ fn print_report(
 ) -> Findings {
   claim if succeeds { has_every_double_hold(result.faults, evidence.events) }
 
+  stations = Set.of(options.stations.map(station => station.square))
   var traffic = Traffic.new()
   findings = replay_all(evidence.events, (_, events, changes) => traffic.observe(events, changes))
   write(report.summary(evidence, findings, options.top, words))
-  write(traffic.worst_squares(findings.ledger, options.top))
+  write(traffic.worst_squares(findings.ledger, stations, options.top))
   findings
 }
 
 fn print_causes(
   evidence: Evidence,
-  options: ReportOptions,
+  options: CausesOptions,
   words: Wording,
   write: fn([u8]) fails io.Error,
 ) -> Findings {

@@ -742,3 +742,19 @@ test "the first robot rescued goes by the nanosecond, and the rescues by line" w
       """)
   })
 }
+
+test "a bad station is refused before the log is read" with scenarios {
+  with_tool(() => {
+    run = run_command("report {each("log.csv", "missing")} --station {each("1", "1,1,1")}")
+    expect run.exit_code == 2 and run.stdout.is_empty() and run.stderr.contains("--station")
+  })
+}
+
+test "only the report takes stations, and its usage says so" with scenarios {
+  with_tool(() => {
+    expect run_command("report --help").stdout.contains("--station X,Y")
+    expect run_command("report log.csv --station 0,0 --station -1,9").exit_code == 0
+    other = each("causes log.csv", "history log.csv", "map log.csv 08:00:00")
+    expect run_command("{other} --station 0,0").exit_code == 2
+  })
+}

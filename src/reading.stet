@@ -58,7 +58,7 @@ fn parse_coordinate(cell: Str) -> i32 {
   i32.of(number) else fail Problem.bad_square
 }
 
-fn parse_square(x: Str, y: Str) -> Square {
+pub fn parse_square(x: Str, y: Str) -> Square {
   Square { x: parse_coordinate(x), y: parse_coordinate(y) }
 }
 
