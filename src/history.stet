@@ -39,7 +39,7 @@ fn heading(jam: Jam, ledger: Ledger, words: Wording) -> Text {
     :free(_) => "a wait for a free square"
   }
 
-  period = "{words.time(jam.start)} to {words.time(jam.end)} ({span(jam.end - jam.start)})"
+  period = "{words.time(jam.start)} to {words.time(jam.end)} ({span(jam.lasted())})"
   size = "up to {jam.peak.with_noun("robot")}, {amount(ledger.charged_to(jam.id))} of waiting"
   "Jam {jam_number(jam.id)}: {cause} at {jam.cause.square}\n{period}, {size}, {jam.outcome()}\n"
 }

@@ -139,6 +139,8 @@ pub fn Jam.record(edit self, change: Change, time: Moment, edit blockages: Block
   @end_spell(before, time, edit blockages)
 }
 
+pub fn Jam.lasted(self) -> Duration { @end - @start }
+
 pub fn Jam.count_rescue(edit self) { @rescues += 1 }
 
 pub fn Jam.outcome(self) -> Text {

@@ -22,7 +22,7 @@ data Options { command: Command }
 Options is cli.Cli { command as "COMMAND" }
 
 type Command =
-  // list the worst jams and intersections
+  // list the worst jams and intersections, and the lines at each --station
   | report(log: cli.FileOrDash, ReportOptions)
   // say what caused the waiting, and whether rescues helped
   | causes(log: cli.FileOrDash, CausesOptions)
@@ -92,7 +92,7 @@ fn print_report(
   stations = Set.of(options.stations.map(station => station.square))
   var traffic = Traffic.new()
   findings = replay_all(evidence.events, (_, events, changes) => traffic.observe(events, changes))
-  write(report.summary(evidence, findings, options.top, words))
+  write(report.summary(evidence, findings, stations, options.top, words))
   write(traffic.worst_squares(findings.ledger, stations, options.top))
   findings
 }

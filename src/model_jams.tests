@@ -248,7 +248,7 @@ test "the report has each jam once, in the model's table and with its figures" (
   events = random_log(seed, is_faulty)
   words = wording_for(events)
   evidence = events.Evidence { events, names: events.Names { by_robot: [] } }
-  text = report.summary(evidence, replay_all(events, (_, _, _) => {}), events.size, words)
+  text = report.summary(evidence, replay_all(events, (_, _, _) => {}), Set(), events.size, words)
   var printed = List<Text>()
   for table in text.split_text("\n\n").list()[1..] {
     for row in table.lines()[2..] {

@@ -1,6 +1,6 @@
-// The report on a whole log: its totals, and its worst jams of each kind.
+// The report on a whole log: its totals, its worst jams of each kind, and the lines at stations.
 import unicode
-import ./events { Event, Evidence }
+import ./events { Event, Evidence, Square }
 import ./groups { Circle, Head }
 import ./jams { Jam }
 import ./ledger { JamId, Ledger, Waiting }
@@ -19,6 +19,22 @@ fn kind_of(jam: Jam) -> Kind {
     :stalled(_) => :line
     :free(_) => :free
   }
+}
+
+// One of the report's tables of jams.
+type Section = by_head(Kind) | at_stations
+
+// A standoff is never passed off as a line, even at a station.
+fn section_of(jam: Jam, stations: Set<Square>) -> Section {
+  kind = kind_of(jam)
+  if kind != :standoff and stations.has(jam.cause.square) { :at_stations } else { :by_head(kind) }
+}
+
+fn jams_in(section: Section, findings: Findings, stations: Set<Square>) -> List<(Waiting, JamId)> {
+  findings.jams.filter_map(jam => {
+    if section_of(jam, stations) != section { return none }
+    (findings.ledger.charged_to(jam.id), jam.id)
+  })
 }
 
 // A longer circle is cut short in the table, and is given in full in the jam's history.
@@ -42,7 +58,7 @@ fn jam_row(jam: Jam, ledger: Ledger, words: Wording) -> List<Text> {
   [
     "{jam_number(jam.id)}",
     words.time(jam.start),
-    span(jam.end - jam.start),
+    span(jam.lasted()),
     "{jam.peak}",
     amount(ledger.charged_to(jam.id)),
     "{jam.cause.square}",
@@ -51,11 +67,14 @@ fn jam_row(jam: Jam, ledger: Ledger, words: Wording) -> List<Text> {
   ]
 }
 
-fn jam_table(kind: Kind, findings: Findings, top: Int, words: Wording) -> Text {
-  var ranked = findings.jams.filter_map(jam => {
-    if kind_of(jam) == kind { (findings.ledger.charged_to(jam.id), jam.id) } else { none }
-  })
-
+fn jam_table(
+  kind: Kind,
+  findings: Findings,
+  stations: Set<Square>,
+  top: Int,
+  words: Wording,
+) -> Text {
+  var ranked = jams_in(:by_head(kind), findings, stations)
   if ranked.is_empty() { return "" }
   ranked.sort_by(((waiting, _)) => -waiting)
 
@@ -74,8 +93,43 @@ fn jam_table(kind: Kind, findings: Findings, top: Int, words: Wording) -> Text {
   text
 }
 
+fn station_row(station: Square, lines: [(Waiting, JamId)], jams: [Jam]) -> List<Text> {
+  (_, longest) = lines.max_by(((_, id)) => (jams[Int(id)].lasted(), -Int(id)))
+    else panic("a station with a row has a jam")
+  [
+    "{station}",
+    "{lines.size}",
+    amount(waiting_in(lines)),
+    span(jams[Int(longest)].lasted()),
+    "{jam_number(longest)}",
+  ]
+}
+
+fn station_table(findings: Findings, stations: Set<Square>, top: Int) -> Text {
+  lines = jams_in(:at_stations, findings, stations)
+  if lines.is_empty() { return "" }
+  by_station = lines.group_by(((_, id)) => findings.jams[Int(id)].cause.square)
+  var ranked = by_station.map((station, its_lines) => (station, waiting_in(its_lines)))
+  ranked.sort_by(((station, waiting)) => (-waiting, station.x, station.y))
+
+  var rows: List<List<Text>> = [["Station", "Jams", "Waiting", "Longest", "Jam"]]
+  shown = min(top, ranked.size)
+  for (station, _) in ranked[..shown] {
+    rows.push(station_row(station, by_station[station], findings.jams))
+  }
+
+  var text = "\nLines at stations: {tally(lines)}\n"
+  text.add(unicode.format_table(rows, [:left, :right, :right, :right, :right]))
+  rest = ranked[shown..].flat_map(((station, _)) => by_station[station])
+  if not rest.is_empty() { text.add("Not shown: {tally(rest)}\n") }
+
+  text
+}
+
+fn waiting_in(jams: [(Waiting, JamId)]) -> Waiting { jams.sum(((waiting, _)) => waiting) }
+
 fn tally(jams: [(Waiting, JamId)]) -> Text {
-  "{jams.size.with_noun("jam")}, {amount(jams.sum(((waiting, _)) => waiting))} of waiting"
+  "{jams.size.with_noun("jam")}, {amount(waiting_in(jams))} of waiting"
 }
 
 fn period(events: [Event]) -> Text {
@@ -98,8 +152,14 @@ fn totals(evidence: Evidence, findings: Findings) -> Text {
 }
 
 // Each table has at most `top` rows, and adds up the rest.
-pub fn summary(evidence: Evidence, findings: Findings, top: Int, words: Wording) -> Text {
+pub fn summary(
+  evidence: Evidence,
+  findings: Findings,
+  stations: Set<Square>,
+  top: Int,
+  words: Wording,
+) -> Text {
   var text = totals(evidence, findings)
-  for kind in Kind.all { text.add(jam_table(kind, findings, top, words)) }
-  text
+  for kind in Kind.all { text.add(jam_table(kind, findings, stations, top, words)) }
+  text + station_table(findings, stations, top)
 }

@@ -1,9 +1,10 @@
 import ./replay { replay_all }
-import ./samples { evidence_of }
+import ./samples { evidence_of, square }
 
-fn summary_of(script: Str, top: Int = 10) -> Text {
+fn summary_of(script: Str, top: Int = 10, stations: [Square] = []) -> Text {
   evidence = evidence_of(script)
-  summary(evidence, replay_all(evidence.events, (_, _, _) => {}), top, Wording(evidence))
+  findings = replay_all(evidence.events, (_, _, _) => {})
+  summary(evidence, findings, Set.of(stations), top, Wording(evidence))
 }
 
 const every_kind = """
@@ -46,6 +47,40 @@ test "jams are listed by kind, with the most waiting first" {
 
 test "the waiting in jams that aren't shown is still counted" {
   expect summary_of(every_kind, top: 1).contains("released\nNot shown: 1 jam, 2s of waiting\n")
+}
+
+test "lines and waits at stations are summed up after the other jams" {
+  expect summary_of(every_kind, stations: [square(9, 9), square(5)]).ends_with("""
+    Evidence  no faults
+
+    Standoffs: 1 jam, 17s of waiting
+    Jam  Began     Lasted  Peak  Waiting  At     Circle  Outcome
+      1  08:00:01      9s     2      17s  (0,0)  A B     released after 1 rescue
+
+    Lines at stations: 3 jams, 19s of waiting
+    Station  Jams  Waiting  Longest  Jam
+    (5,0)       2      11s       9s    3
+    (9,9)       1       8s       8s    4
+
+    """)
+}
+
+test "a standoff at a station isn't passed off as a line" {
+  expect summary_of(every_kind, stations: [square(0), square(1)]) == summary_of(every_kind)
+}
+
+test "the stations that aren't shown are counted by their jams" {
+  expect summary_of(every_kind + "\n30 E grant 9,9", top: 1, stations: [square(5), square(9, 9)])
+    .ends_with("(9,9)       1      23s      23s    4\nNot shown: 2 jams, 11s of waiting\n")
+}
+
+test "a station has a row even if its only jam had no waiting" {
+  expect summary_of("0 A request 1,0", stations: [square(1)]).ends_with("""
+    Lines at stations: 1 jam, 0s of waiting
+    Station  Jams  Waiting  Longest  Jam
+    (1,0)       1       0s       0s    1
+
+    """)
 }
 
 test "a long circle is cut short" {
