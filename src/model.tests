@@ -13,7 +13,7 @@ import ./samples { at, square }
 import ./wording { Wording }
 
 pub const robot_count = 6
-const square_count = 8
+pub const square_count = 8
 
 pub data World {
   holds: List<(Robot, Square)> = [],

@@ -107,9 +107,9 @@ pub data Record {
   stretches: List<Stretch> = [],
 }
 
-fn Record.start(self) -> Moment { @stretches[0].start }
+pub fn Record.start(self) -> Moment { @stretches[0].start }
 
-fn Record.end(self) -> Moment { @stretches[@stretches.size - 1].end }
+pub fn Record.end(self) -> Moment { @stretches[@stretches.size - 1].end }
 
 fn Record.peak(self) -> (Moment, Int) {
   sizes = @crowds.map(((time, crowd)) => (time, crowd.robots.size))
@@ -117,7 +117,7 @@ fn Record.peak(self) -> (Moment, Int) {
   sizes.first_where(size => size.1 == most) else panic("it had a size")
 }
 
-fn Record.cause(self) -> Stretch {
+pub fn Record.cause(self) -> Stretch {
   circles = @stretches.filter(stretch => stretch.front is :circle(_))
   rivals = if circles.is_empty() { @stretches } else { circles }
   longest = rivals.map(stretch => stretch.end - stretch.start).max()

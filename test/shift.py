@@ -102,6 +102,11 @@ def total(pattern, output):
     return sum(milliseconds(amount) for amount in re.findall(pattern, output, re.M))
 
 
+def square_rows(report):
+    rows = re.findall(r"^\((\d+),(\d+)\)( .*% .*)$", report, re.M)
+    return [((int(x), int(y)), figures.split()) for x, y, figures in rows]
+
+
 def run(*arguments):
     done = subprocess.run([os.environ["PROGRAM"], *arguments], capture_output=True, text=True)
     assert (done.returncode, done.stderr) == (1, ""), (done.returncode, done.stderr)
@@ -118,6 +123,16 @@ assert "\nStandoffs: " in report and "\nWorst intersections\n" in report
 assert total(r"^Waiting +(\S+) in", report) == waited
 assert total(r"^(?:Standoffs|Lines|Waits).* (\S+) of waiting$", report) == waited
 assert total(r"^\(\S+\) +\d +(\S+) ", report) == waited
+
+# Every third row is an aisle, and every other one of those is now all stations.
+stations = {(x, y) for x in range(SIDE) for y in range(0, SIDE, 6)}
+apart = run("report", "shift.csv", "--top", "1000000", *(f"--station={x},{y}" for x, y in stations))
+assert apart.split("\n\n")[:2] == report.split("\n\n")[:2]  # the totals and the standoffs
+titles = re.findall(r"^(?:Standoffs|Lines|Waits).*: ([\d,]+) jams?, (\S+) of waiting$", apart, re.M)
+assert len(titles) == 4 and sum(milliseconds(amount) for _, amount in titles) == waited
+jams = re.search(r"^Waiting .* in ([\d,]+) jams$", report, re.M)[1]
+assert sum(int(count.replace(",", "")) for count, _ in titles) == int(jams.replace(",", ""))
+assert square_rows(apart) == [row for row in square_rows(report) if row[0] not in stations]
 
 histories = run("history", "shift.csv", "--min-waiting", "1s")
 standoffs = re.search(r"^Standoffs: ([\d,]+)", report, re.M)[1].replace(",", "")
