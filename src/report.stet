@@ -24,17 +24,52 @@ fn kind_of(jam: Jam) -> Kind {
 // One of the report's tables of jams.
 type Section = by_head(Kind) | at_stations
 
-// A standoff is never passed off as a line, even at a station.
 fn section_of(jam: Jam, stations: Set<Square>) -> Section {
+  // A standoff is never passed off as a line, even at a station.
+  claim (result == :by_head(:standoff)) == (jam.cause.head is :standoff(_))
+
+  // Any other jam at a station is a line there, and the rest go by their heads.
+  spec is_at_station = stations.has(jam.cause.square)
+  claim (result == :at_stations) == (is_at_station and jam.cause.head is not :standoff(_))
+  claim (result == :by_head(:line)) == (not is_at_station and jam.cause.head is :stalled(_))
+  claim (result == :by_head(:free)) == (not is_at_station and jam.cause.head is :free(_))
+
   kind = kind_of(jam)
   if kind != :standoff and stations.has(jam.cause.square) { :at_stations } else { :by_head(kind) }
 }
 
 fn jams_in(section: Section, findings: Findings, stations: Set<Square>) -> List<(Waiting, JamId)> {
+  claim result == entries_of(filed_under(section, findings.jams, stations), findings.ledger)
+
   findings.jams.filter_map(jam => {
     if section_of(jam, stations) != section { return none }
     (findings.ledger.charged_to(jam.id), jam.id)
   })
+}
+
+spec fn filed_under(section: Section, jams: [Jam], stations: Set<Square>) -> [Jam] {
+  jams.filter(jam => section_of(jam, stations) == section)
+}
+
+spec fn entries_of(jams: [Jam], ledger: Ledger) -> [(Waiting, JamId)] {
+  jams.map(jam => (ledger.charged_to(jam.id), jam.id))
+}
+
+// Whatever the stations are, the tables have each jam once between them, with all of its waiting.
+pub proof fn no_jam_is_lost_or_counted_twice(findings: Findings, stations: Set<Square>) {
+  spec listed = jams_in(:by_head(:standoff), findings, stations)
+    + jams_in(:by_head(:line), findings, stations)
+    + jams_in(:by_head(:free), findings, stations)
+    + jams_in(:at_stations, findings, stations)
+  claim is_permutation(listed, entries_of(findings.jams, findings.ledger))
+
+  spec filed = filed_under(:by_head(:standoff), findings.jams, stations)
+    + filed_under(:by_head(:line), findings.jams, stations)
+    + filed_under(:by_head(:free), findings.jams, stations)
+    + filed_under(:at_stations, findings.jams, stations)
+  prove is_permutation(filed, findings.jams)
+  prove listed == entries_of(filed, findings.ledger)
+  permutation_map(filed, findings.jams, jam => (findings.ledger.charged_to(jam.id), jam.id))
 }
 
 // A longer circle is cut short in the table, and is given in full in the jam's history.
