@@ -69,7 +69,6 @@ pub proof fn no_jam_is_lost_or_counted_twice(findings: Findings, stations: Set<S
     + filed_under(:at_stations, findings.jams, stations)
   prove is_permutation(filed, findings.jams)
   prove listed == entries_of(filed, findings.ledger)
-  permutation_map(filed, findings.jams, jam => (findings.ledger.charged_to(jam.id), jam.id))
 }
 
 // A longer circle is cut short in the table, and is given in full in the jam's history.
