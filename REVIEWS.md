@@ -59,3 +59,82 @@ README.md or NOTES.md owns up to each of these, so I don't count them as bugs. I
   report piped back in.
 - Edges: odd and impossible times, the years 1 and 9999, the largest coordinates, a circle of 50,000
   robots, a shift with no releases, and bad values for each option.
+
+## 2027-01-07, a second review, at 2402e9f
+Two small bugs, both in what's only tested. Neither changes a jam's waiting or a fault. The code is
+as it was for the review above, so that one's bug is still open.
+
+### Bug: a history says that a robot stops waiting when it's still in the standoff
+**Input.** A withdraws its request and asks again at the same time, as after a timeout:
+
+    time,event,robot,x,y
+    2027-01-05T08:00:00Z,grant,A,1,0
+    2027-01-05T08:00:00Z,grant,B,2,0
+    2027-01-05T08:00:01Z,request,A,2,0
+    2027-01-05T08:00:01Z,request,B,1,0
+    2027-01-05T08:00:30Z,release,A,2,0
+    2027-01-05T08:00:30Z,request,A,2,0
+    2027-01-05T08:10:00Z,rescue,B,,
+    2027-01-05T08:10:00Z,grant,A,2,0
+
+**The right answer** leaves A waiting at the end of the row for 08:00:30. Line 7 comes after line 6,
+and A waits until 08:10:00, as the jam's 19m58s and `map` at 08:00:30 both say.
+
+**What it did.** `history` tells it in the wrong order, so its last word on A for 9m30s is false:
+
+    08:00:30       2  circle  A releases (2,0) [line 6]
+                              A waits for (2,0), held by B [line 7]
+                              A stops waiting
+
+The same happens if A withdraws and asks for another square, with a robot in line behind it.
+
+### Bug: a second grant can take an intersection off the list
+**Input.** Robots come to (1,1) from three sides. Line 7 grants A a square that it still holds:
+
+    time,event,robot,x,y
+    2027-01-05T08:00:00Z,grant,S,1,0
+    2027-01-05T08:00:00Z,grant,A,3,1
+    2027-01-05T08:00:00Z,grant,B,0,1
+    2027-01-05T08:00:01Z,grant,S,1,1
+    2027-01-05T08:00:01Z,grant,A,2,1
+    2027-01-05T08:00:02Z,grant,A,3,1
+    2027-01-05T08:00:03Z,request,A,1,1
+    2027-01-05T08:00:03Z,request,B,1,1
+    2027-01-05T08:10:00Z,rescue,S,,
+
+**The right answer** has (1,1) under Worst intersections, with 3 sides, as `report` gives without
+line 7. NOTES.md says that "a second grant to a robot whose hold isn't overtaken changes nothing".
+
+**What it did.** `report` has no Worst intersections, and puts (1,1) under Worst squares elsewhere,
+with 2 sides. Adding such grants changed the tables of squares for 799 of 5,000 random logs.
+
+`history` doesn't keep that rule either. If a stalled robot's grant is repeated each second for ten
+minutes, it has 600 rows of "B gets (2,0)", though B had the square all along.
+
+### For the owner to decide
+These follow from rules in README.md or NOTES.md, so I don't count them as bugs. I saw each happen,
+and all but the last come with "no faults".
+- **A robot that's granted another square than it asked for goes on waiting.** A asks for B's
+  square, is granted (1,1) instead, moves there and parks. B then asks for (1,1). That's listed as a
+  standoff, which `causes` says stood for 9m50s.
+- **Any later request ends a wait, and can hide a standoff.** A and B wait for each other for ten
+  minutes. If A asks once more for the square that it stands on, `causes` has a circle of 1s, and
+  blames the rest on A as a stalled robot. If A reserves a free square as well before B asks, there's
+  no standoff at all.
+- **A standoff whose robots all withdraw and ask again at one time is "released".** One of ten
+  minutes became two of five. The first one's history ends with "The jam is released", and doesn't
+  mention the new requests or the next jam.
+- **A wrong grant hides a real standoff.** C is granted B's square and gives it back, and then A and
+  B wait for each other. That's listed under Waits for a free square. The fault is listed too.
+
+### What I tried
+- 5,000 random logs, sound and faulty, for what the review above left out. I checked each history's
+  rows and sentences against `map` at every time and against a floor of my own, and each map's cells
+  and arrows. I also compared a history alone with the same one among all, the log in another time
+  zone, and the log with second grants added. Only the two bugs above showed.
+- README.md's shift of 37 million lines: `report` took 32s and 3.7 GB, `causes` 23s, `map` 43s, and
+  `history --min-waiting 1m` 48s and 5.2 GB. Queues of 60 and 200 robots that inch up to a station
+  for 8 hours took 13s at most. I also ran every history of a shift of 2.3 million lines (17s), with
+  a jam that lasts throughout (17s), and with no releases (79s).
+- A folder, gzip, UTF-16, a 30 MB line, an unclosed quote, line numbers after blank lines and long
+  notes, `map` at a leap second and with an offset, negative stations, and forms of `--min-waiting`.
