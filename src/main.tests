@@ -1022,3 +1022,134 @@ test "a fault at a station is still listed" with scenarios {
     }
   })
 }
+
+const timeouts = """
+  0 R1 grant 1,0
+  0 R2 grant 2,0
+  1 R1 request 2,0
+  1 R2 request 1,0
+  300 R1 release 2,0
+  300 R1 request 2,0
+  300 R2 release 1,0
+  300 R2 request 1,0
+  600 R2 rescue
+  600 R1 grant 2,0
+  """
+
+test "a standoff whose robots withdraw and ask again at once is one standoff" with scenarios {
+  with_tool(() => {
+    expect run_command("report -", input: csv_of(timeouts)) == CommandResult {
+      stdout: """
+        Log       10 events from 2 robots
+        Period    2027-01-05T08:00:00Z to 2027-01-05T08:10:00Z
+        Waiting   19m58s in 1 jam
+        Evidence  no faults
+
+        Standoffs: 1 jam, 19m58s of waiting
+        Jam  Began     Lasted  Peak  Waiting  At     Circle  Outcome
+          1  08:00:01   9m59s     2   19m58s  (1,0)  R1 R2   released after 1 rescue
+
+        Worst squares elsewhere
+        Square  Sides  Waiting  Share  Standoffs
+        (1,0)       1    9m59s    50%          1
+        (2,0)       1    9m59s    50%          1
+
+        """,
+    }
+  })
+}
+
+test "a history tells the timeouts in a standoff, and goes on" with scenarios {
+  with_tool(() => {
+    expect run_command("history -", input: csv_of(timeouts)) == CommandResult {
+      stdout: """
+        Jam 1: a standoff of R1 and R2 at (1,0)
+        08:00:01 to 08:10:00 (9m59s), up to 2 robots, 19m58s of waiting, released after 1 rescue
+
+        Time      Robots  Behind  What happened
+        08:00:01       2  circle  R1 waits for (2,0), held by R2 [line 4]
+                                  R2 waits for (1,0), held by R1 [line 5]
+                                  Standoff: R1 -> R2 -> R1
+        08:05:00       2  circle  R1 releases (2,0) [line 6]
+                                  R1 waits for (2,0), held by R2 [line 7]
+                                  R2 releases (1,0) [line 8]
+                                  R2 waits for (1,0), held by R1 [line 9]
+        08:10:00       0          R2 is rescued [line 10]
+                                  R1 gets (2,0) [line 11]
+                                  The jam is released
+
+        08:00:01, as it formed and at its largest
+        Standoff: R1 -> R2 -> R1
+
+              0    1    2    3
+          -1  .    .    .    .
+           0  .   [A>] [B<]  .
+           1  .    .    .    .
+
+          A  R1 waits for (2,0), held by R2
+          B  R2 waits for (1,0), held by R1
+
+        Maps: a letter marks each square that a robot holds, and an arrow points to the
+        square that it waits for. [A] is in the circle, (A) is stalled, ? is wanted but
+        free, o is held by a robot outside the jam, and ! is held twice.
+
+        """,
+    }
+  })
+}
+
+test "a wait outlasts a withdrawal, but not a grant or a pause" with scenarios {
+  with_tool(() => {
+    script = """
+      0 R1 grant 1,0
+      0 R2 grant 2,0
+      0 R7 grant 1,1
+      0 R3 grant 1,5
+      0 R4 grant 2,5
+      0 R5 grant 1,9
+      0 R6 grant 2,9
+      0 R8 grant 3,9
+      1 R1 request 2,0
+      2 R3 request 2,5
+      3 R5 request 2,9
+      20 R1 release 2,0
+      20 R1 request 1,1
+      30 R3 release 2,5
+      31 R3 request 2,5
+      40 R6 release 2,9
+      40 R5 grant 2,9
+      40 R5 request 3,9
+      60 R7 release 1,1
+      60 R1 grant 1,1
+      70 R4 release 2,5
+      70 R3 grant 2,5
+      90 R8 release 3,9
+      90 R5 grant 3,9
+      """
+    expect run_command("report -", input: csv_of(script)) == CommandResult {
+      stdout: """
+        Log       24 events from 8 robots
+        Period    2027-01-05T08:00:00Z to 2027-01-05T08:01:30Z
+        Waiting   3m33s in 5 jams
+        Evidence  no faults
+
+        Lines behind a stalled robot: 5 jams, 3m33s of waiting
+        Jam  Began     Lasted  Peak  Waiting  At     Behind  Outcome
+          1  08:00:01     59s     1      59s  (1,1)  R7      released
+          5  08:00:40     50s     1      50s  (3,9)  R8      released
+          4  08:00:31     39s     1      39s  (2,5)  R4      released
+          3  08:00:03     37s     1      37s  (2,9)  R6      released
+          2  08:00:02     28s     1      28s  (2,5)  R4      released
+
+        Worst squares elsewhere
+        Square  Sides  Waiting  Share  Standoffs
+        (2,5)       1    1m07s    31%          0
+        (3,9)       1      50s    23%          0
+        (1,1)       1      40s    19%          0
+        (2,9)       2      37s    17%          0
+        (2,0)       1      19s     9%          0
+
+        """,
+    }
+  })
+}
