@@ -37,6 +37,12 @@ pub spec fn wanted_after(wanted: Square?, is_holder: Bool, event: Event, robot: 
   }
 }
 
+// Whether the event rescues the robot, or grants it the square that it's waiting for.
+pub spec fn relieves(wanted: Square?, event: Event, robot: Robot) -> Bool {
+  robot == event.robot
+    and (event.action is :rescue(_) or (event.action is :grant(square) and wanted == square))
+}
+
 // Whether the robot holds the square at the end of the log.
 pub spec fn held_in(log: [Event], robot: Robot, square: Square) -> Bool {
   event = log.last() else return false
@@ -55,6 +61,13 @@ pub spec fn wanted_in(log: [Event], robot: Robot) -> Square? {
   earlier = log[..log.size - 1]
   is_holder = event.action.square() is some(square) and holder_in(earlier, square) == robot
   wanted_after(wanted_in(earlier, robot), is_holder, event, robot)
+}
+
+// Whether any of the events that come after the log relieves the robot.
+pub spec fn is_relieved(log: [Event], events: [Event], robot: Robot) -> Bool {
+  event = events.last() else return false
+  earlier = events[..events.size - 1]
+  is_relieved(log, earlier, robot) or relieves(wanted_in(log + earlier, robot), event, robot)
 }
 
 // The log as far as this time, with all of the events at that time.

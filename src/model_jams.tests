@@ -146,8 +146,9 @@ pub fn records_of(events: [Event]) -> List<Record> {
   var records = List<Record>(), before = Map<Int, Crowd>()
   for position, now in times {
     for event in events.filter(event => event.time == now) {
+      gets_its_square = event.action is :grant(place) and world.wanted(event.robot) == place
+      if gets_its_square or event.action is :rescue(_) { began.swap_remove(event.robot) }
       world.apply(event)
-      began.retain((robot, _) => world.wanted(robot) is not none)
       if world.wanted(event.robot) is not none { _ = began.get_or_insert(event.robot, event.line) }
       for jam, crowd in before {
         is_in_jam = crowd.robots.has(event.robot) or crowd.front == :behind(event.robot)
@@ -155,6 +156,7 @@ pub fn records_of(events: [Event]) -> List<Record> {
       }
     }
 
+    began.retain((robot, _) => world.wanted(robot) is not none)
     after = number(before, crowds_of(world, began), records.size)
     for jam, crowd in before {
       if not after.has(jam) {

@@ -13,7 +13,9 @@ import ./groups {
 }
 import ./jams { Blockages, Jam }
 import ./ledger { Cause, JamId, Ledger, Tab }
-import ./meaning { holder_in, is_circle_in, up_to, waiting_count, waiting_micros, wanted_in }
+import ./meaning {
+  holder_in, is_circle_in, is_relieved, up_to, waiting_count, waiting_micros, wanted_in,
+}
 
 pub type Replay {
   pub readonly floor: Floor,
@@ -201,6 +203,13 @@ fn Replay.apply(edit self, events: [Event]) {
   claim @log == old @log + events and @floor.follows(@log)
   claim changes_only(old @floor, @floor, events)
   claim has_same_heads(old @jams, @jams) and @causes.standoffs == old @causes.standoffs
+
+  // A robot that's waiting both before and after is in the same wait, unless it was relieved.
+  claim every robot: Robot {
+    if (old @floor).waits.get(robot) is some(before) and @floor.waits.get(robot) is some(after) {
+      after.line == before.line or is_relieved(old @log, events, robot)
+    }
+  }
 
   earlier_faults = @floor.faults.size
   @repeats.clear()
