@@ -1153,3 +1153,50 @@ test "a wait outlasts a withdrawal, but not a grant or a pause" with scenarios {
     }
   })
 }
+
+test "a robot that withdraws and asks again at once doesn't stop waiting" with scenarios {
+  with_tool(() => {
+    script = """
+      0 R1 grant 1,0
+      0 R2 grant 2,0
+      1 R1 request 2,0
+      1 R2 request 1,0
+      30 R1 release 2,0
+      30 R1 request 2,0
+      600 R2 rescue
+      600 R1 grant 2,0
+      """
+    expect run_command("history -", input: csv_of(script)) == CommandResult {
+      stdout: """
+        Jam 1: a standoff of R1 and R2 at (1,0)
+        08:00:01 to 08:10:00 (9m59s), up to 2 robots, 19m58s of waiting, released after 1 rescue
+
+        Time      Robots  Behind  What happened
+        08:00:01       2  circle  R1 waits for (2,0), held by R2 [line 4]
+                                  R2 waits for (1,0), held by R1 [line 5]
+                                  Standoff: R1 -> R2 -> R1
+        08:00:30       2  circle  R1 releases (2,0) [line 6]
+                                  R1 waits for (2,0), held by R2 [line 7]
+        08:10:00       0          R2 is rescued [line 8]
+                                  R1 gets (2,0) [line 9]
+                                  The jam is released
+
+        08:00:01, as it formed and at its largest
+        Standoff: R1 -> R2 -> R1
+
+              0    1    2    3
+          -1  .    .    .    .
+           0  .   [A>] [B<]  .
+           1  .    .    .    .
+
+          A  R1 waits for (2,0), held by R2
+          B  R2 waits for (1,0), held by R1
+
+        Maps: a letter marks each square that a robot holds, and an arrow points to the
+        square that it waits for. [A] is in the circle, (A) is stalled, ? is wanted but
+        free, o is held by a robot outside the jam, and ! is held twice.
+
+        """,
+    }
+  })
+}

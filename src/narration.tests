@@ -78,3 +78,9 @@ test "a repeated request isn't told, but one that begins a new wait for the same
   expect last_told("1 B request 0,0\n2 B request 2,0\n2 B request 0,0") == [["{told} [line 8]"]]
   expect last_told("1 B request 0,0\n2 B release 0,0\n2 B request 0,0")[1].has("{told} [line 8]")
 }
+
+test "a robot that withdraws and asks for another square takes its line along, and waits on" {
+  line = "1 B request 0,0\n1 C request 1,0\n"
+  expect last_told("{line}2 B release 0,0\n2 B request 3,0")
+    == [["B releases (0,0) [line 8]", "B waits for (3,0), held by D [line 9]"]]
+}
