@@ -1,8 +1,11 @@
 // Adds retries to random logs, and compares what comes of each log with and without them.
 import random
+import time
 import ./events { Action, Event, Robot }
-import ./model { World, random_log, robot_count }
-import ./replay { replay_all }
+import ./history
+import ./model { World, random_log, robot_count, wording_for }
+import ./replay { moments, replay_all }
+import ./samples { at }
 
 type Retry = repeat | withdraw_and_ask
 
@@ -25,15 +28,20 @@ fn roomy_log(seed: u32, is_faulty: Bool, tick: Duration) -> List<Event> {
 // Between any two lines, about half of the robots retry: at the time of either, or between them.
 fn with_retries(events: [Event], retry: Retry, seed: u32) -> List<Event> {
   var rng = random.new(seed), world = World {}, log = List<Event>()
-  for at, event in events {
+  for position, event in events {
     world.apply(event)
     log.push(event)
-    next = events.get(at + 1) else break
-    time = event.time + (next.time - event.time) * rng.below(3) / 2
+    next = events.get(position + 1) else break
+    now = event.time + (next.time - event.time) * rng.below(3) / 2
     for number in 0..robot_count {
       if rng.below(2) == 0 { continue }
       for action in retry.actions(world, Robot(number)) {
-        log.push(Event { time, line: log[log.size - 1].line + 1, robot: Robot(number), action })
+        log.push(Event {
+          time: now,
+          line: log[log.size - 1].line + 1,
+          robot: Robot(number),
+          action,
+        })
       }
     }
   }
@@ -47,4 +55,41 @@ test "retries change no jam, cause or waiting" (seed: u32, is_faulty: Bool) {
   retried = replay_all(with_retries(events, each(Retry.all), seed), (_, _, _) => {})
   expect retried.jams == plain.jams and retried.causes == plain.causes
   expect retried.ledger == plain.ledger
+}
+
+fn histories(events: [Event]) -> Text {
+  findings = replay_all(events, (_, _, _) => {})
+  chosen = history.choose(findings, [], 0s)
+  var text = ""
+  history.tell(events, findings, chosen, wording_for(events), piece => text.add(piece))
+  text
+}
+
+test "a history says that a robot stops waiting just when it gives up" (
+  seed: u32,
+  is_faulty: Bool,
+) {
+  events = with_retries(roomy_log(seed, is_faulty, each(1s, 8s)), :withdraw_and_ask, seed)
+  var told = Set<(Moment, Robot)>(), now = at(0)
+  for line in histories(events).lines() {
+    now = time.parse("2027-01-05T{line.cut(' ').0}Z") else now
+    name = line.strip_suffix(" stops waiting")?.words().last() else continue
+    told.add((now, Robot(name.to_int() else panic("a robot's name is its number"))))
+  }
+
+  // If the robot also gets a square or is rescued, the history tells that instead.
+  var world = World {}, gave_up = Set<(Moment, Robot)>()
+  for run in moments(events) {
+    var waiting = Set.of(world.wants.map(want => want.0))
+    for event in run {
+      if event.action is :grant(_) | :rescue(_) { waiting.swap_remove(event.robot) }
+      world.apply(event)
+    }
+
+    for robot in waiting {
+      if world.wanted(robot) is none { gave_up.add((run[0].time, robot)) }
+    }
+  }
+
+  expect told == gave_up
 }
