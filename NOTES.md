@@ -22,6 +22,7 @@
 10. The report counts each jam in exactly one table, so the titles add up to its total.
 11. Without `--station`, no jam or square is set apart. With it, the report's first four lines, the
     jams' numbers, the other squares' figures and the list of faults are the same.
+12. A history never says that a robot stops waiting when that wait goes on.
 
 ## Other rules that a user would notice
 - The log's format, what a rescue does and which squares are intersections are as README.md says.
@@ -37,10 +38,9 @@
   A jam whose waits have all ended is over, even if others begin at once behind the same head.
 - A jam that ends with some of its robots still waiting "joined" the jam that got the most of them,
   or the oldest of those that tie.
-- A rerouted robot is still in the same wait. One that gets its square and asks for the next begins
-  a new wait, even at the same time.
-- A request for the square that its robot is already waiting for is part of the same wait. It gets
-  no sentence in a history, and a time with no other sentence gets no row. A reroute is told.
+- A request for the square that its robot is already waiting for gets no sentence in a history, and
+  a time with no other sentence gets no row. A reroute is told, and so are a withdrawal and the
+  request that follows it.
 - A jam that ever had a circle is listed as a standoff, under its longest circle, with all of its
   waiting. Any other jam is listed under the head that it had for the longest stretch. The earlier
   stretch wins a tie.

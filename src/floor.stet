@@ -1,12 +1,16 @@
 // The floor at one moment: who holds each square, and which square each robot is waiting for.
 import ./events { Action, Event, Robot, Square }
 import ./meaning {
-  ends_in_double_hold, gives, held_in, holder_after, holder_in, holds_after, waiting_count,
-  wanted_after, wanted_in,
+  ends_in_double_hold, gives, held_in, holder_after, holder_in, holds_after, relieves,
+  waiting_count, wanted_after, wanted_in,
 }
 
-// `line` is the request that began the wait. It stays the same if the robot is rerouted.
+// `line` is the request that began the wait. It stays the same if the robot is rerouted, or
+// withdraws and asks again at the same time.
 pub data Wait { square: Square, line: Int }
+
+// When a robot gave up a wait, and that wait's line.
+data Withdrawal { time: Moment, line: Int }
 
 // `line` is the grant or the rescue that began the hold.
 pub data Hold { robot: Robot, line: Int }
@@ -22,13 +26,14 @@ pub data Fault { event: Event, square: Square, flaw: Flaw }
 // is a lost release, and then its robot is long gone. So it counts for faults, but not for jams.
 pub type Floor {
   pub readonly waits: Map<Robot, Wait>,
+  withdrawals: Map<Robot, Withdrawal>,    // until the robot next waits or is rescued
   pub readonly holds: Map<Square, Hold>,  // those that aren't overtaken
   overtaken: Map<Square, List<Hold>>,     // oldest first
   pub readonly faults: List<Fault>,
 }
 
 pub fn Floor.new() -> Floor {
-  Floor { waits: Map(), holds: Map(), overtaken: Map(), faults: [] }
+  Floor { waits: Map(), withdrawals: Map(), holds: Map(), overtaken: Map(), faults: [] }
 }
 
 // The square that the robot has asked for and hasn't been given.
@@ -55,6 +60,13 @@ pub fn Floor.is_disputed(self, square: Square) -> Bool {
 
 // The robot that this one is waiting for.
 pub fn Floor.blocker(self, robot: Robot) -> Robot? { @holder(try @wanted(robot)) }
+
+// The line of the wait that a request at this time would be part of, unless it would begin one.
+pub fn Floor.open_wait(self, robot: Robot, time: Moment) -> Int? {
+  if @waits.get(robot) is some(wait) { return wait.line }
+  withdrawal = try @withdrawals.get(robot)
+  if withdrawal.time == time { withdrawal.line } else { none }
+}
 
 // Whether the event asks for the square that its robot is already waiting for.
 pub fn Floor.is_repeat(self, event: Event) -> Bool {
@@ -127,12 +139,20 @@ pub fn Floor.apply(edit self, event: Event) {
   claim @waits.size - (if @waits.has(event.robot) { 1 } else { 0 })
     == (old @waits).size - (if (old @waits).has(event.robot) { 1 } else { 0 })
 
+  // A wait stays open for the rest of the moment, unless its robot is relieved.
+  claim every robot: Robot {
+    if (old self).open_wait(robot, event.time) is some(line) {
+      @open_wait(robot, event.time) == line or relieves((old self).wanted(robot), event, robot)
+    }
+  }
+
   match event.action {
     :request(square) => @request(event, square)
     :grant(square) => @grant(event, square)
     :release(square) => @release(event, square)
     :rescue(set_down) => {
       @waits.swap_remove(event.robot)
+      @withdrawals.swap_remove(event.robot)
       @vacate_all(event.robot)
       if set_down is some(square) { @grant(event, square) }
     }
@@ -167,11 +187,17 @@ pub spec fn Floor.follows(self, log: [Event]) -> Bool {
 
 fn Floor.request(edit self, event: Event, square: Square) {
   if @holder(square) == event.robot {
-    @waits.swap_remove(event.robot)
+    @withdraw(event)
   } else {
-    line = @waits.get(event.robot)?.line else event.line
+    line = @open_wait(event.robot, event.time) else event.line
+    @withdrawals.swap_remove(event.robot)
     @waits[event.robot] = Wait { square, line }
   }
+}
+
+fn Floor.withdraw(edit self, event: Event) {
+  wait = @waits.swap_remove(event.robot) else return
+  @withdrawals[event.robot] = Withdrawal { time: event.time, line: wait.line }
 }
 
 fn Floor.grant(edit self, event: Event, square: Square) {
@@ -191,7 +217,7 @@ fn Floor.grant(edit self, event: Event, square: Square) {
 // Releasing a square that was only asked for withdraws the request.
 fn Floor.release(edit self, event: Event, square: Square) {
   if @wanted(event.robot) == square {
-    @waits.swap_remove(event.robot)
+    @withdraw(event)
   } else if not @is_held_by(square, event.robot) {
     @faults.push(Fault { event, square, flaw: :not_held })
   }

@@ -99,3 +99,20 @@ test "a rescue ends an overtaken hold" {
 test "a hold is overtaken even by one that's over at the same time" {
   expect floor_of("1 B grant 0,0\n1 A grant 0,0\n1 A rescue").holder(square(0)) is none
 }
+
+fn line_of_wait_after(script: Str) -> Int { floor_of("{b_behind_a}{script}").waits[b].line }
+
+test "a wait goes on if its robot gives it up and asks again at the same time" {
+  gives_up = each(
+    "2 B release 0,0",
+    "2 B release 0,0\n2 B grant 0,0",
+    "1 B grant 1,0\n2 B request 1,0\n2 B request 1,0",
+  )
+  expect line_of_wait_after("{gives_up}\n2 B request 5,0") == 3
+}
+
+test "a wait is over after a pause, a rescue or a grant of the square that's then wanted" {
+  expect line_of_wait_after("2 B release 0,0\n3 B request 0,0") == 5
+  expect line_of_wait_after("2 B release 0,0\n2 B rescue\n2 B request 0,0") == 6
+  expect line_of_wait_after("2 B release 0,0\n2 B request 5,0\n2 B grant 5,0\n2 B request 0,0") == 7
+}

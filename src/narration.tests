@@ -71,12 +71,13 @@ test "a square with only overtaken holds is free, and is still marked if it has 
     == [["D waits for (0,0), which nobody holds [line 10]"]]
 }
 
-test "a repeated request isn't told, but one that begins a new wait for the same square is" {
+test "a repeated request isn't told, but one that follows a withdrawal or a reroute is" {
   told = "B waits for (0,0), held by A"
   expect last_told("1 B request 0,0\n2 B request 0,0") == [[]]
   expect last_told("1 B request 0,0\n1 B request 0,0") == [["{told} [line 6]"]]
   expect last_told("1 B request 0,0\n2 B request 2,0\n2 B request 0,0") == [["{told} [line 8]"]]
-  expect last_told("1 B request 0,0\n2 B release 0,0\n2 B request 0,0")[1].has("{told} [line 8]")
+  expect last_told("1 B request 0,0\n2 B release 0,0\n2 B request 0,0")
+    == [["B releases (0,0) [line 7]", "{told} [line 8]"]]
 }
 
 test "a robot that withdraws and asks for another square takes its line along, and waits on" {

@@ -199,7 +199,7 @@ pub fn Replay.step(edit self, events: [Event]) -> List<Change> {
 }
 
 fn Replay.apply(edit self, events: [Event]) {
-  proved require @floor.follows(@log)
+  proved require @floor.follows(@log) and every event in events { event.time == @now }
   claim @log == old @log + events and @floor.follows(@log)
   claim changes_only(old @floor, @floor, events)
   claim has_same_heads(old @jams, @jams) and @causes.standoffs == old @causes.standoffs
@@ -218,6 +218,11 @@ fn Replay.apply(edit self, events: [Event]) {
     invariant changes_only(old @floor, @floor, events[..at]) and has_same_heads(old @jams, @jams)
 
     invariant @causes.standoffs == old @causes.standoffs
+    invariant every robot: Robot {
+      if (old @floor).waits.get(robot) is some(before) {
+        @floor.open_wait(robot, @now) == before.line or is_relieved(old @log, events[..at], robot)
+      }
+    }
 
     if @floor.is_repeat(event) { @repeats.push(event.line) }
     @floor.apply(event)
