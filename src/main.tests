@@ -1200,3 +1200,81 @@ test "a robot that withdraws and asks again at once doesn't stop waiting" with s
     }
   })
 }
+
+test "a second grant doesn't take an intersection off the list" with scenarios {
+  with_tool(() => {
+    script = """
+      0 R3 grant 1,0
+      0 R1 grant 3,1
+      0 R2 grant 0,1
+      1 R3 grant 1,1
+      1 R1 grant 2,1
+      2 R1 grant 3,1
+      3 R1 request 1,1
+      3 R2 request 1,1
+      600 R3 rescue
+      600 R1 grant 1,1
+      605 R1 release 1,1
+      605 R2 grant 1,1
+      """
+    expect run_command("report -", input: csv_of(script)) == CommandResult {
+      stdout: """
+        Log       12 events from 3 robots
+        Period    2027-01-05T08:00:00Z to 2027-01-05T08:10:05Z
+        Waiting   19m59s in 1 jam
+        Evidence  no faults
+
+        Lines behind a stalled robot: 1 jam, 19m59s of waiting
+        Jam  Began     Lasted  Peak  Waiting  At     Behind  Outcome
+          1  08:00:03  10m02s     2   19m59s  (1,1)  R3      released after 1 rescue
+
+        Worst intersections
+        Square  Sides  Waiting  Share  Standoffs
+        (1,1)       3   19m59s   100%          0
+
+        """,
+    }
+  })
+}
+
+test "a history leaves out second grants" with scenarios {
+  with_tool(() => {
+    script = """
+      0 R1 grant 1,0
+      0 R2 grant 2,0
+      1 R1 request 2,0
+      10 R2 grant 2,0
+      20 R2 grant 2,0
+      30 R1 grant 1,0
+      30 R1 release 2,0
+      """
+    expect run_command("history -", input: csv_of(script)) == CommandResult {
+      stdout: """
+        Jam 1: a line behind R2 at (2,0)
+        08:00:01 to 08:00:30 (29s), up to 1 robot, 29s of waiting, released
+
+        Time      Robots  Behind  What happened
+        08:00:01       1  R2      R1 waits for (2,0), held by R2 [line 4]
+        08:00:30       0          R1 releases (2,0) [line 8]
+                                  R1 stops waiting
+                                  The jam is released
+
+        08:00:01, as it formed and at its largest
+        Line behind R2, which isn't waiting for a square
+
+              0   1   2   3
+          -1  .   .   .   .
+           0  .   B> (A)  .
+           1  .   .   .   .
+
+          A  R2 is stalled
+          B  R1 waits for (2,0), held by R2
+
+        Maps: a letter marks each square that a robot holds, and an arrow points to the
+        square that it waits for. [A] is in the circle, (A) is stalled, ? is wanted but
+        free, o is held by a robot outside the jam, and ! is held twice.
+
+        """,
+    }
+  })
+}
