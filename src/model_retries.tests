@@ -2,19 +2,25 @@
 import random
 import time
 import ./events { Action, Event, Robot }
+import ./floor { Fault }
 import ./history
-import ./model { World, random_log, robot_count, wording_for }
+import ./intersections { Traffic }
+import ./model { World, random_log, robot_count, square_count, wording_for }
 import ./replay { moments, replay_all }
 import ./samples { at }
 
-type Retry = repeat | withdraw_and_ask
+type Retry = repeat | withdraw_and_ask | second_grant
 
 // The lines with which the robot could retry in this world.
 fn Retry.actions(self, world: World, robot: Robot) -> List<Action> {
-  place = world.wanted(robot) else return []
-  match self {
-    :repeat => [:request(place)]
-    :withdraw_and_ask => [:release(place), :request(place)]
+  match (self, world.wanted(robot)) {
+    (:repeat, some(place)) => [:request(place)]
+    (:withdraw_and_ask, some(place)) => [:release(place), :request(place)]
+    (:second_grant, _) => {
+      held = world.holds.filter(hold => hold.0 == robot and not world.overtaken.has(hold))
+      held.first_items(2).map(hold => Action.grant(hold.1))
+    }
+    else => []
   }
 }
 
@@ -82,7 +88,8 @@ test "a history says that a robot stops waiting just when it gives up" (
   for run in moments(events) {
     var waiting = Set.of(world.wants.map(want => want.0))
     for event in run {
-      if event.action is :grant(_) | :rescue(_) { waiting.swap_remove(event.robot) }
+      gets_a_square = event.action is :grant(place) and world.holder(place) != event.robot
+      if gets_a_square or event.action is :rescue(_) { waiting.swap_remove(event.robot) }
       world.apply(event)
     }
 
@@ -92,4 +99,22 @@ test "a history says that a robot stops waiting just when it gives up" (
   }
 
   expect told == gave_up
+}
+
+test "second grants change nothing in any history" (seed: u32, is_faulty: Bool) {
+  events = roomy_log(seed, is_faulty, each(1s, 8s))
+  expect histories(with_retries(events, :second_grant, seed)) == histories(events)
+}
+
+fn squares_and_faults(events: [Event]) -> (Text, List<Fault>) {
+  var traffic = Traffic.new()
+  findings = replay_all(events, (_, moment, changes) => traffic.observe(moment, changes))
+  (traffic.worst_squares(findings.ledger, Set(), square_count), findings.faults)
+}
+
+// The log is kept short, or every square would have traffic on all of its sides.
+test "second grants change no square's figures, and no fault" (seed: u32, is_faulty: Bool) {
+  events = roomy_log(seed, is_faulty, 1s).first_items(each(20, 40))
+  retried = with_retries(events, :second_grant, seed)
+  expect squares_and_faults(retried) == squares_and_faults(events)
 }
