@@ -23,6 +23,7 @@
 11. Without `--station`, no jam or square is set apart. With it, the report's first four lines, the
     jams' numbers, the other squares' figures and the list of faults are the same.
 12. A history never says that a robot stops waiting when that wait goes on.
+13. A second grant in the midst of a log changes no jam, square or sentence.
 
 ## Other rules that a user would notice
 - The log's format, what a rescue does and which squares are intersections are as README.md says.
@@ -61,7 +62,8 @@
 - A head that first appears at the log's last time has a stretch of 0s, which `causes` counts.
 - In `causes`, a standoff's `Again` goes by the robots of its circle, and not by those in line
   behind it. Of several that are rescued as it ends, the first is the one whose line is sorted first.
-- A second grant to a robot whose hold isn't overtaken changes nothing.
+- A second grant, to a robot whose hold isn't overtaken, is no traffic and doesn't make that square
+  its robot's newest. It still counts toward the log's events, period and first robot.
 - If two robots get one square at the same time, the hold on the earlier line is overtaken.
 - A request that's made before its robot's hold is overtaken is no wait, and doesn't become one when
   the hold is overtaken. The wait begins if the robot repeats the request.

@@ -68,9 +68,14 @@ pub fn Floor.open_wait(self, robot: Robot, time: Moment) -> Int? {
   if withdrawal.time == time { withdrawal.line } else { none }
 }
 
-// Whether the event asks for the square that its robot is already waiting for.
+// Whether the event asks for the square that its robot is already waiting for, or is a second
+// grant: one to a robot whose hold on the square isn't overtaken.
 pub fn Floor.is_repeat(self, event: Event) -> Bool {
-  event.action is :request(square) and @wanted(event.robot) == square
+  match event.action {
+    :request(square) => @wanted(event.robot) == square
+    :grant(square) => @holder(square) == event.robot
+    :release(_) | :rescue(_) => false
+  }
 }
 
 spec fn lists_double_hold(faults: [Fault], event: Event, square: Square) -> Bool {

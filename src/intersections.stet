@@ -4,6 +4,7 @@ import unicode
 import ./changes { Change }
 import ./events { Action, Event, Robot, Square }
 import ./ledger { JamId, Ledger, Waiting }
+import ./replay { Replay }
 import ./wording { amount }
 
 const min_intersection_sides = 3
@@ -40,8 +41,11 @@ pub type Traffic {
 
 pub fn Traffic.new() -> Traffic { Traffic {} }
 
-pub fn Traffic.observe(edit self, events: [Event], changes: [Change]) {
+// Takes in the moment that the replay has just been through.
+pub fn Traffic.observe(edit self, replay: Replay, events: [Event], changes: [Change]) {
+  repeats = Set.of(replay.repeats)
   for event in events {
+    if event.action is :grant(_) and repeats.has(event.line) { continue }
     if event.action is :request(square) | :grant(square) { @connect(event.robot, square) }
     @trails.get_or_insert_by(event.robot, () => Trail {}).follow(event.action)
   }

@@ -1,13 +1,13 @@
 import random
 import ./groups { Head }
 import ./model { random_log, world_at }
-import ./replay { Replay, moments, replay_all }
+import ./replay { moments, replay_all }
 import ./samples { evidence_of, square }
 
 fn observe_all(script: Str) -> (Traffic, Ledger) {
   var traffic = Traffic.new()
-  findings = replay_all(evidence_of(script).events, (_, events, changes) => {
-    traffic.observe(events, changes)
+  findings = replay_all(evidence_of(script).events, (replay, events, changes) => {
+    traffic.observe(replay, events, changes)
   })
 
   (traffic, findings.ledger)
@@ -127,7 +127,8 @@ test "each square counts every standoff whose circle wanted it" (seed: u32, is_f
   // A standoff goes by its jam and the time that the jam got that head.
   var heads = Map<JamId, (Head, Moment)>(), wanted = Set<(JamId, Moment, Square)>()
   for run in moments(events) {
-    traffic.observe(run, replay.step(run))
+    changes = replay.step(run)
+    traffic.observe(replay, run, changes)
     world = world_at(events, replay.now)
     for jam, group in replay.current {
       if heads.get(jam)?.0 != group.head { heads[jam] = (group.head, replay.now) }
@@ -185,4 +186,15 @@ test "the sides with traffic are those that a wandering robot crossed or asked t
   var found = Set<(Square, Square)>()
   for place, others in traffic.neighbors { found.extend(others.map(other => (place, other))) }
   expect found == crossed
+}
+
+test "an older holder that gets its square again makes traffic, and that square is its newest" {
+  (traffic, _) = observe_all("""
+    0 A grant 0,0
+    1 B grant 0,0
+    2 A grant 0,1
+    3 A grant 0,0
+    4 A request 1,0
+    """)
+  expect traffic.sides(square(0)) == 2
 }

@@ -91,7 +91,10 @@ fn print_report(
 
   stations = Set.of(options.stations.map(station => station.square))
   var traffic = Traffic.new()
-  findings = replay_all(evidence.events, (_, events, changes) => traffic.observe(events, changes))
+  findings = replay_all(evidence.events, (replay, events, changes) => {
+    traffic.observe(replay, events, changes)
+  })
+
   write(report.summary(evidence, findings, stations, options.top, words))
   write(traffic.worst_squares(findings.ledger, stations, options.top))
   findings

@@ -108,7 +108,7 @@ test "second grants change nothing in any history" (seed: u32, is_faulty: Bool) 
 
 fn squares_and_faults(events: [Event]) -> (Text, List<Fault>) {
   var traffic = Traffic.new()
-  findings = replay_all(events, (_, moment, changes) => traffic.observe(moment, changes))
+  findings = replay_all(events, (replay, run, changes) => traffic.observe(replay, run, changes))
   (traffic.worst_squares(findings.ledger, Set(), square_count), findings.faults)
 }
 

@@ -27,7 +27,7 @@ pub type Replay {
   handovers: Set<Int> = Set(),
   ledger: Ledger,
   pub readonly now: Moment,
-  pub readonly repeats: List<Int> = [],  // the lines at `now` that only repeated a request
+  pub readonly repeats: List<Int> = [],  // the lines at `now` that only repeat a request or a grant
   pub readonly log: ProofOnly<List<Event>> = proof_only([]),  // the events so far
 }
 
