@@ -5,6 +5,7 @@ import ./events { Action, Event, Robot }
 import ./floor { Fault }
 import ./history
 import ./intersections { Traffic }
+import ./ledger { JamId }
 import ./model { World, random_log, robot_count, square_count, wording_for }
 import ./replay { moments, replay_all }
 import ./samples { at }
@@ -63,6 +64,21 @@ test "retries change no jam, cause or waiting" (seed: u32, is_faulty: Bool) {
   expect retried.ledger == plain.ledger
 }
 
+// Each jam that's grouped again, and when. That takes time in proportion to the jam's size.
+fn regroupings(events: [Event]) -> List<(Moment, JamId)> {
+  var all = List<(Moment, JamId)>()
+  _ = replay_all(events, (replay, _, changes) => {
+    all.extend(changes.map(change => (replay.now, change.jam)))
+  })
+
+  all
+}
+
+test "in a sound log, no jam is grouped again for a retry, whatever else happens then" (seed: u32) {
+  events = roomy_log(seed, false, each(1s, 8s))
+  expect regroupings(with_retries(events, each(Retry.all), seed)) == regroupings(events)
+}
+
 fn histories(events: [Event]) -> Text {
   findings = replay_all(events, (_, _, _) => {})
   chosen = history.choose(findings, [], 0s)
@@ -117,4 +133,23 @@ test "second grants change no square's figures, and no fault" (seed: u32, is_fau
   events = roomy_log(seed, is_faulty, 1s).first_items(each(20, 40))
   retried = with_retries(events, :second_grant, seed)
   expect squares_and_faults(retried) == squares_and_faults(events)
+}
+
+test "a history tells each release of a square that was wanted" (seed: u32, is_faulty: Bool) {
+  events = with_retries(roomy_log(seed, is_faulty, each(1s, 8s)), :withdraw_and_ask, seed)
+  var world = World {}, expected = Set<Text>()
+  for run in moments(events) {
+    for event in run {
+      if event.action is :release(place) and world.wants.any(want => want.1 == place) {
+        expected.add("{place} [line {event.line}]")
+      }
+    }
+
+    for event in run { world.apply(event) }
+  }
+
+  told = histories(events)
+  expect Set.of(
+    told.lines().filter_map(line => line.cut_text(" releases ").1.map(rest => Text(rest)))
+  ) == expected
 }

@@ -1,6 +1,7 @@
 #!/usr/bin/env python3
 """Checks that each command takes about as long on a jam whose robots retry as on an ordinary log
 with as many lines. To try another size, pass the numbers of robots and seconds."""
+import itertools
 import os
 import resource
 import subprocess
@@ -25,10 +26,24 @@ def ordinary():
         yield micros, event, robot, f"{robot},{second // 3 + y}"
 
 
-def jam():
-    """Each robot keeps asking for the square before its own, until R0 is rescued."""
-    for _, micros, robot in turns():
-        yield micros, "request", robot, f"{robot - 1},0"
+# What a robot logs on each turn after its first, given the square that it wants and its own.
+RETRIES = {
+    "repeat": lambda wanted, own: [("request", wanted)],
+    "withdraw and ask": lambda wanted, own: [("release", wanted), ("request", wanted)],
+    "second grant": lambda wanted, own: [("grant", own)],
+}
+
+
+def jam(retry, is_circle):
+    """Each robot waits for the square before its own, and retries until R0 is rescued."""
+    if is_circle:
+        yield 0, "request", 0, f"{ROBOTS},0"
+    for second, micros, robot in turns():
+        wanted = f"{robot - 1},0"
+        lines = retry(wanted, f"{robot},0") if second > 0 else [("request", wanted)]
+        if second % len(lines) == 0:  # That keeps every log about as long.
+            for event, square in lines:
+                yield micros, event, robot, square
     yield SECONDS * 1_000_000, "rescue", 0, ","
 
 
@@ -55,9 +70,11 @@ def run(command, *arguments):
 write_log(ordinary())
 usual = [run(*command)[1] for command in COMMANDS]
 
-write_log(jam())
-for command, usual_time in zip(COMMANDS, usual):
-    output, time = run(*command)
-    print(f"{command[0]}: {time:.2f}s against {usual_time:.2f}s")
-    assert time <= MAX_RATIO * usual_time
-    assert command != ["report"] or " in 1 jam\n" in output
+for (name, retry), is_circle in itertools.product(RETRIES.items(), [False, True]):
+    write_log(jam(retry, is_circle))
+    for command, usual_time in zip(COMMANDS, usual):
+        output, time = run(*command)
+        shape = "circle" if is_circle else "line"
+        print(f"{name} in a {shape}, {command[0]}: {time:.2f}s against {usual_time:.2f}s")
+        assert time <= MAX_RATIO * usual_time
+        assert command != ["report"] or " in 1 jam\n" in output
