@@ -1,7 +1,6 @@
 // Tells the history of chosen jams. It replays the log a second time, since the first replay is
 // what says which jams there are.
 import unicode
-import ./changes { Change }
 import ./events { Event }
 import ./floor { Floor }
 import ./floor_map
@@ -9,7 +8,7 @@ import ./groups { Group, is_jam }
 import ./jams { Jam }
 import ./ledger { JamId, Ledger }
 import ./narration { Scene }
-import ./replay { Findings, replay_all }
+import ./replay { Findings, Replay, replay_all }
 import ./wording { Wording, amount, jam_number, series, span }
 
 pub data NoSuchJam { number: Int }
@@ -58,13 +57,12 @@ type Story {
   maps: Text = "",
 }
 
-fn Story.add_rows(edit self, change: Change, time: Moment, scene: Scene, words: Wording) {
-  proved require if change.after is some(group) { is_jam(scene.floor, group) }
-
-  for i, sentence in scene.narrate(change) {
+// `after` is the jam as it stands after that time, unless it's over.
+fn Story.add_rows(edit self, sentences: [Text], after: read Group?, time: Moment, words: Wording) {
+  for i, sentence in sentences {
     if i > 0 {
       @rows.push(["", "", "", sentence])
-    } else if change.after is some(group) {
+    } else if after is some(group) {
       @rows.push([words.time(time), "{group.members.size}", head_cell(group, words), sentence])
     } else {
       @rows.push([words.time(time), "0", "", sentence])
@@ -99,6 +97,13 @@ fn Story.finish(self, jam: Jam, ledger: Ledger, words: Wording) -> Text {
   text + @maps
 }
 
+// Whether the event's robot or square is now in one of these jams.
+fn names_any(replay: Replay, event: Event, jams: Set<JamId>) -> Bool {
+  if replay.jam_with(:robot(event.robot)) is some(jam) and jams.has(jam) { return true }
+  square = event.action.square() else return false
+  replay.jam_with(:square(square)) is some(jam) and jams.has(jam)
+}
+
 // Passes `write` the history of each chosen jam, in order. Each goes out as soon as it can, so that
 // they're never all in memory.
 pub fn tell<E>(
@@ -112,14 +117,20 @@ pub fn tell<E>(
   var stories = Map<JamId, Story>(), written = 0
   _ = replay_all(events, (replay, moment, changes) => {
     now = moment[0].time
-    if changes.any(change => is_chosen.has(change.jam)) {
+    if changes.any(change => is_chosen.has(change.jam))
+        or moment.any(event => names_any(replay, event, is_chosen)) {
       scene = Scene(replay, moment, changes, words)
       for change in changes {
         if not is_chosen.has(change.jam) { continue }
         edit story = stories.get_or_insert_by(change.jam, () => Story {})
-        story.add_rows(change, now, scene, words)
+        story.add_rows(scene.narrate(change), change.after, now, words)
         group = change.after else continue
         story.add_map(findings.jams[Int(change.jam)], group, now, replay.floor, words)
+      }
+
+      for jam, _ in scene.unchanged {
+        if not is_chosen.has(jam) { continue }
+        stories[jam].add_rows(scene.narrate_unchanged(jam), replay.current.get(jam), now, words)
       }
     }
 

@@ -355,7 +355,8 @@ test "a request that's still waiting is told just if it's no repeat" (seed: u32,
     }
 
     scene = Scene(replay, moment, changes, words)
-    told = changes.flat_map(change => scene.narrate(change)).join("\n")
+    of_unchanged = scene.unchanged.keys().flat_map(jam => scene.narrate_unchanged(jam))
+    told = (changes.flat_map(change => scene.narrate(change)) + of_unchanged).join("\n")
     for event in moment {
       :request(place) = event.action else continue
       is_news = world.wanted(event.robot) == place and not repeats.has(event.line)

@@ -13,6 +13,9 @@ pub type Scene {
   events: Map<Link, List<Event>>,
   new_jams: Set<JamId>,
   ended_jams: Set<JamId>,
+
+  // The jams that are in no change, each with those of its links that the events name.
+  pub readonly unchanged: Map<JamId, Set<Link>>,
   words: read Wording,
 }
 
@@ -29,14 +32,33 @@ pub fn Scene.new(replay: Replay, events: [Event], changes: [Change], words: Word
 
   new_jams = Set.of(changes.filter(change => change.before is none).map(change => change.jam))
   ended_jams = Set.of(changes.filter(change => change.after is none).map(change => change.jam))
-  Scene { floor: replay.floor, events: by_link, new_jams, ended_jams, words }
+
+  var unchanged = Map<JamId, Set<Link>>()
+  for link, _ in by_link {
+    unchanged.get_or_insert(replay.jam_with(link) else continue, Set()).add(link)
+  }
+
+  for change in changes { unchanged.swap_remove(change.jam) }
+
+  Scene { floor: replay.floor, events: by_link, new_jams, ended_jams, unchanged, words }
 }
 
 // There are no sentences if nothing that matters to the jam has happened.
 pub fn Scene.narrate(self, change: Change) -> List<Text> {
   proved require if change.after is some(group) { is_jam(@floor, group) }
 
-  @events_told(change) + @moves_told(change) + @standoffs_told(change)
+  before = Set.of(change.before.map(group => group.links()) else [])
+  after = Set.of(change.after.map(group => group.links()) else [])
+  finished = Set.of(change.departures.filter_map(move => {
+    if move.other is none { move.robot } else { none }
+  }))
+
+  @events_told(before, after, finished) + @moves_told(change) + @standoffs_told(change)
+}
+
+// This only looks at the links that the events name, so it's as quick for a jam of any size.
+pub fn Scene.narrate_unchanged(self, jam: JamId) -> List<Text> {
+  @events_told(@unchanged[jam], @unchanged[jam], Set())
 }
 
 // The events that name any of the jam's robots or squares, in the order that they happened.
@@ -48,13 +70,13 @@ fn Scene.events_near(self, links: Set<Link>) -> List<Event> {
   near
 }
 
-fn Scene.events_told(self, change: Change) -> List<Text> {
-  before = Set.of(change.before.map(group => group.links()) else [])
-  after = Set.of(change.after.map(group => group.links()) else [])
-  finished = Set.of(change.departures.filter_map(move => {
-    if move.other is none { move.robot } else { none }
-  }))
-
+// Takes the jam's links before and after the moment, and its robots whose waits ended.
+fn Scene.events_told(
+  self,
+  before: Set<Link>,
+  after: Set<Link>,
+  finished: Set<Robot>,
+) -> List<Text> {
   var sentences = List<Text>(), explained = Set<Robot>()
   for event in @events_near(after.union(before)) {
     name = @words.robot(event.robot)

@@ -11,6 +11,7 @@ fn last_told(script: Str) -> List<List<Text>> {
   _ = replay_all(evidence.events, (replay, events, changes) => {
     scene = Scene(replay, events, changes, words)
     told = changes.map(change => scene.narrate(change))
+      + scene.unchanged.keys().map(jam => scene.narrate_unchanged(jam))
   })
 
   told
@@ -73,7 +74,7 @@ test "a square with only overtaken holds is free, and is still marked if it has 
 
 test "a repeated request isn't told, but one that follows a withdrawal or a reroute is" {
   told = "B waits for (0,0), held by A"
-  expect last_told("1 B request 0,0\n2 B request 0,0") == [[]]
+  expect last_told("1 B request 0,0\n2 B request 0,0").is_empty()
   expect last_told("1 B request 0,0\n1 B request 0,0") == [["{told} [line 6]"]]
   expect last_told("1 B request 0,0\n2 B request 2,0\n2 B request 0,0") == [["{told} [line 8]"]]
   expect last_told("1 B request 0,0\n2 B release 0,0\n2 B request 0,0")

@@ -138,7 +138,11 @@ pub fn Replay.new(start: Moment) -> Replay {
   Replay { floor: Floor.new(), causes: Causes.new(), ledger: Ledger.new(start), now: start }
 }
 
-// Applies all the events of one moment, and returns what became of the jams that they touched.
+// The current jam that this robot or wanted square is in.
+pub fn Replay.jam_with(self, link: Link) -> JamId? { @jam_of.get(link) }
+
+// Applies all the events of one moment, and returns what became of the jams that they may have
+// changed.
 pub fn Replay.step(edit self, events: [Event]) -> List<Change> {
   require not events.is_empty()
   proved require @is_sound() and (@log.is_empty() or events[0].time != @now)
@@ -168,12 +172,12 @@ pub fn Replay.step(edit self, events: [Event]) -> List<Change> {
   proof waiting_grows(@log, events)
   @now = events[0].time
   @ledger.advance(@now)
-  @apply(events)
+  effective = @apply(events)
   proof the_past_stays_true(old self, self, events)
 
   var touched = Map<JamId, Group>()
-  robots = @take_touched(events, edit touched)
-  proof the_rest_still_stand(old self, self, events, robots)
+  robots = @take_touched(effective, edit touched)
+  proof the_rest_still_stand(old self, self, effective, robots)
   proof the_rest_are_complete(@floor, @current, @ledger.tabs, robots)
 
   groups = find_groups(@floor, robots)
@@ -198,10 +202,36 @@ pub fn Replay.step(edit self, events: [Event]) -> List<Change> {
   changes
 }
 
-fn Replay.apply(edit self, events: [Event]) {
+// The wait of the event's robot, and the holder of its square.
+fn named_state(floor: Floor, event: Event) -> (Wait?, Robot?) {
+  holder = if event.action.square() is some(square) { floor.holder(square) } else { none }
+  (floor.waits.get(event.robot), holder)
+}
+
+// Leaves out the events whose robot and square are as they were `before` the moment, so that a
+// retry costs the same in a jam of any size. A rescue stays in, since it frees squares that it
+// doesn't name.
+fn effective_events(floor: Floor, events: [Event], before: [(Wait?, Robot?)]) -> List<Event> {
+  proved require before.size == events.size
+  claim every at, event in events {
+    if event.action is :rescue(_) or named_state(floor, event) != before[at] { result.has(event) }
+  }
+
+  var effective = List<Event>()
+  for at, event in events {
+    if event.action is :rescue(_) or named_state(floor, event) != before[at] {
+      effective.push(event)
+    }
+  }
+
+  effective
+}
+
+// Returns the events that may have changed a jam.
+fn Replay.apply(edit self, events: [Event]) -> List<Event> {
   proved require @floor.follows(@log) and every event in events { event.time == @now }
   claim @log == old @log + events and @floor.follows(@log)
-  claim changes_only(old @floor, @floor, events)
+  claim changes_only(old @floor, @floor, result)
   claim has_same_heads(old @jams, @jams) and @causes.standoffs == old @causes.standoffs
 
   // A robot that's waiting both before and after is in the same wait, unless it was relieved.
@@ -211,6 +241,7 @@ fn Replay.apply(edit self, events: [Event]) {
     }
   }
 
+  states = events.map(event => named_state(@floor, event))
   earlier_faults = @floor.faults.size
   @repeats.clear()
   for at, event in events {
@@ -236,6 +267,8 @@ fn Replay.apply(edit self, events: [Event]) {
       @handovers.add(fault.event.line)
     }
   }
+
+  effective_events(@floor, events, states)
 }
 
 // The jams are still as they stood before this moment, whatever its earlier lines did to the floor.

@@ -40,13 +40,16 @@ spec fn changes_only(before: Floor, after: Floor, events: [Event]) -> Bool {
   })
     and (every robot: Robot {
       if after.wanted(robot) is some(square) {
-        before.wanted(robot) == square or names_square(events, square)
+        before.wanted(robot) == square
+          or any event in events { event.robot == robot and event.action.square() == square }
       }
     })
     and every square: Square {
       after.holder(square) == before.holder(square)
         or names_square(events, square)
-        or (before.holder(square) is some(holder) and names_robot(events, holder))
+        or any event in events {
+          event.action is :rescue(_) and before.holder(square) == event.robot
+        }
     }
 }
 
