@@ -1,10 +1,10 @@
 # Notes
 
 ## Open questions
-- **Should a standoff at a station be counted as a line there?** The ticket for `--station` says
-  that every jam whose `At` is a station is just a line, and none of its cases has a circle there.
-  That would pass a deadlock off as a queue, against rule 4, which the ticket doesn't name. So a jam
-  that ever had a circle stays under Standoffs, and isn't counted in its station's row.
+- **Must a robot that withdraws, and only asks again at a later time, be quick to replay too?** The
+  ticket on retries asks for speed for "robots that withdraw and ask for the same square again".
+  That's taken to mean at one time. A later request begins a new wait, so the jam really loses the
+  robot and those behind it, and gets them back. That takes time in proportion to the jam's size.
 
 ## Rules that must always hold
 1. A standoff is reported only when all the waits in its circle existed at the same moment.

@@ -1278,3 +1278,42 @@ test "a history leaves out second grants" with scenarios {
     }
   })
 }
+
+test "a standoff at a station stays under Standoffs" with scenarios {
+  with_tool(() => {
+    script = """
+      0 R1 grant 1,0
+      0 R2 grant 2,0
+      1 R1 request 2,0
+      1 R2 request 1,0
+      5 R3 grant 7,7
+      6 R4 request 7,7
+      36 R3 release 7,7
+      36 R4 grant 7,7
+      600 R2 rescue
+      600 R1 grant 2,0
+      """
+    expect run_command("report - --station 1,0 --station 7,7", input: csv_of(script))
+      == CommandResult {
+        stdout: """
+          Log       10 events from 4 robots
+          Period    2027-01-05T08:00:00Z to 2027-01-05T08:10:00Z
+          Waiting   20m28s in 2 jams
+          Evidence  no faults
+
+          Standoffs: 1 jam, 19m58s of waiting
+          Jam  Began     Lasted  Peak  Waiting  At     Circle  Outcome
+            1  08:00:01   9m59s     2   19m58s  (1,0)  R1 R2   released after 1 rescue
+
+          Lines at stations: 1 jam, 30s of waiting
+          Station  Jams  Waiting  Longest  Jam
+          (7,7)       1      30s      30s    2
+
+          Worst squares elsewhere
+          Square  Sides  Waiting  Share  Standoffs
+          (2,0)       1    9m59s    49%          1
+
+          """,
+      }
+  })
+}
