@@ -1,12 +1,19 @@
 // These tests run the real main on a simulated machine.
 import server/scenarios { CommandResult, run_command, start_command }
-import ./samples { csv_of }
+import ./samples { csv_of, timeouts }
 
 const one_grant = "time,event,robot,x,y\r\n2027-01-05T08:00:00Z,grant,R1,0,0\r\n"
 
 pub fn with_tool(scene: fn()) {
   scenarios.run(main, autostart: false, files: [("log.csv", one_grant)], scene)
 }
+
+// This is written out, and not taken from the program, so that a change to its words is noticed.
+pub const legend = """
+  Maps: a letter marks each square that a robot holds, and an arrow points to the
+  square that it waits for. [A] is in the circle, (A) is stalled, ? is wanted but
+  free, o is held by a robot outside the jam, and ! is held twice.
+  """
 
 pub fn refused(message: Str) -> CommandResult {
   CommandResult { exit_code: 2, stderr: "gridlock: {message}\n" }
@@ -68,27 +75,6 @@ test "a stray release is enough for exit code 1" with scenarios {
   with_tool(() => {
     run = run_command("report -", input: "{one_grant}2027-01-05T08:00:01Z,release,R2,0,0")
     expect run.exit_code == 1 and run.stdout.contains("Evidence  1 fault, listed below\n")
-  })
-}
-
-const example: [u8] = embed "../examples/crossing.csv"
-
-test "the example's standoff grows, is joined, is rescued and breaks apart" with scenarios {
-  with_tool(() => {
-    run = run_command("history - 1", input: example)
-    expect run.exit_code == 0 and run.stdout.starts_with("""
-      Jam 1: a standoff of R1, R2, R3 and R4 at (3,4)
-      08:00:04 to 08:01:42 (1m38s), up to 9 robots, 11m42s of waiting, released after 1 rescue
-      """)
-    step = each("Joined by jam 2: R8 and R9", "R3 is rescued", "Jam 4 breaks away: R4 and R5")
-    expect run.stdout.contains(step)
-  })
-}
-
-test "history says when there's nothing to tell" with scenarios {
-  with_tool(() => {
-    expect run_command("history log.csv") == CommandResult { stdout: "No jams to show.\n" }
-    expect run_command("history log.csv 1") == refused("there's no jam 1: the log has 0 jams")
   })
 }
 
@@ -179,9 +165,7 @@ test "a standoff on a square that's held twice is drawn in doubt" with scenarios
           A  R1 waits for (1,1), held by R2 (fault: held twice)
           B  R2 waits for (2,1), held by R1
 
-        Maps: a letter marks each square that a robot holds, and an arrow points to the
-        square that it waits for. [A] is in the circle, (A) is stalled, ? is wanted but
-        free, o is held by a robot outside the jam, and ! is held twice.
+        {legend}
 
         Fault in the evidence: two robots held one square (1 time)
           line 4, 08:00:10, square (1,1): R2 got it while R1 held it (since line 2)
@@ -256,9 +240,7 @@ test "a square with only an overtaken hold is drawn as free" with scenarios {
           A  R3 waits for (1,1), which nobody holds
           B  R1 waits for (1,2), held by R3
 
-        Maps: a letter marks each square that a robot holds, and an arrow points to the
-        square that it waits for. [A] is in the circle, (A) is stalled, ? is wanted but
-        free, o is held by a robot outside the jam, and ! is held twice.
+        {legend}
 
         Fault in the evidence: two robots held one square (2 times)
           line 7, 08:00:10, square (1,1): R2 got it while R1 held it (since line 2)
@@ -383,66 +365,6 @@ test "a line's worst square counts everyone in line, and the lower x wins a tie"
   })
 }
 
-test "a history leaves out repeated requests, and tells a reroute" with scenarios {
-  with_tool(() => {
-    script = """
-      0 R8 grant 5,5
-      0 R8 grant 4,4
-      0 R2 grant 4,5
-      10 R2 request 5,5
-      11 R2 request 5,5
-      12 R2 request 4,4
-      13 R2 request 4,4
-      14 R8 release 4,4
-      14 R2 request 4,4
-      15 R2 grant 4,4
-      """
-    expect run_command("history -", input: csv_of(script)) == CommandResult {
-      stdout: """
-        Jam 1: a line behind R8 at (4,4)
-        08:00:10 to 08:00:15 (5s), up to 1 robot, 5s of waiting, released
-
-        Time      Robots  Behind  What happened
-        08:00:10       1  R8      R2 waits for (5,5), held by R8 [line 5]
-        08:00:12       1  R8      R2 waits for (4,4), held by R8 [line 7]
-        08:00:14       1  (4,4)   R8 releases (4,4) [line 9]
-        08:00:15       0          R2 gets (4,4) [line 11]
-                                  The jam is released
-
-        08:00:10, as it formed and at its largest
-        Line behind R8, which isn't waiting for a square
-
-             3   4   5   6
-          3  .   .   .   .
-          4  .  (A)  .   .
-          5  .   B> (A)  .
-          6  .   .   .   .
-
-          A  R8 is stalled
-          B  R2 waits for (5,5), held by R8
-
-        Maps: a letter marks each square that a robot holds, and an arrow points to the
-        square that it waits for. [A] is in the circle, (A) is stalled, ? is wanted but
-        free, o is held by a robot outside the jam, and ! is held twice.
-
-        """,
-    }
-  })
-}
-
-const timeouts = """
-  0 R1 grant 1,0
-  0 R2 grant 2,0
-  1 R1 request 2,0
-  1 R2 request 1,0
-  300 R1 release 2,0
-  300 R1 request 2,0
-  300 R2 release 1,0
-  300 R2 request 1,0
-  600 R2 rescue
-  600 R1 grant 2,0
-  """
-
 test "a standoff whose robots withdraw and ask again at once is one standoff" with scenarios {
   with_tool(() => {
     expect run_command("report -", input: csv_of(timeouts)) == CommandResult {
@@ -460,45 +382,6 @@ test "a standoff whose robots withdraw and ask again at once is one standoff" wi
         Square  Sides  Waiting  Share  Standoffs
         (1,0)       1    9m59s    50%          1
         (2,0)       1    9m59s    50%          1
-
-        """,
-    }
-  })
-}
-
-test "a history tells the timeouts in a standoff, and goes on" with scenarios {
-  with_tool(() => {
-    expect run_command("history -", input: csv_of(timeouts)) == CommandResult {
-      stdout: """
-        Jam 1: a standoff of R1 and R2 at (1,0)
-        08:00:01 to 08:10:00 (9m59s), up to 2 robots, 19m58s of waiting, released after 1 rescue
-
-        Time      Robots  Behind  What happened
-        08:00:01       2  circle  R1 waits for (2,0), held by R2 [line 4]
-                                  R2 waits for (1,0), held by R1 [line 5]
-                                  Standoff: R1 -> R2 -> R1
-        08:05:00       2  circle  R1 releases (2,0) [line 6]
-                                  R1 waits for (2,0), held by R2 [line 7]
-                                  R2 releases (1,0) [line 8]
-                                  R2 waits for (1,0), held by R1 [line 9]
-        08:10:00       0          R2 is rescued [line 10]
-                                  R1 gets (2,0) [line 11]
-                                  The jam is released
-
-        08:00:01, as it formed and at its largest
-        Standoff: R1 -> R2 -> R1
-
-              0    1    2    3
-          -1  .    .    .    .
-           0  .   [A>] [B<]  .
-           1  .    .    .    .
-
-          A  R1 waits for (2,0), held by R2
-          B  R2 waits for (1,0), held by R1
-
-        Maps: a letter marks each square that a robot holds, and an arrow points to the
-        square that it waits for. [A] is in the circle, (A) is stalled, ? is wanted but
-        free, o is held by a robot outside the jam, and ! is held twice.
 
         """,
     }
@@ -561,53 +444,6 @@ test "a wait outlasts a withdrawal, but not a grant or a pause" with scenarios {
   })
 }
 
-test "a robot that withdraws and asks again at once doesn't stop waiting" with scenarios {
-  with_tool(() => {
-    script = """
-      0 R1 grant 1,0
-      0 R2 grant 2,0
-      1 R1 request 2,0
-      1 R2 request 1,0
-      30 R1 release 2,0
-      30 R1 request 2,0
-      600 R2 rescue
-      600 R1 grant 2,0
-      """
-    expect run_command("history -", input: csv_of(script)) == CommandResult {
-      stdout: """
-        Jam 1: a standoff of R1 and R2 at (1,0)
-        08:00:01 to 08:10:00 (9m59s), up to 2 robots, 19m58s of waiting, released after 1 rescue
-
-        Time      Robots  Behind  What happened
-        08:00:01       2  circle  R1 waits for (2,0), held by R2 [line 4]
-                                  R2 waits for (1,0), held by R1 [line 5]
-                                  Standoff: R1 -> R2 -> R1
-        08:00:30       2  circle  R1 releases (2,0) [line 6]
-                                  R1 waits for (2,0), held by R2 [line 7]
-        08:10:00       0          R2 is rescued [line 8]
-                                  R1 gets (2,0) [line 9]
-                                  The jam is released
-
-        08:00:01, as it formed and at its largest
-        Standoff: R1 -> R2 -> R1
-
-              0    1    2    3
-          -1  .    .    .    .
-           0  .   [A>] [B<]  .
-           1  .    .    .    .
-
-          A  R1 waits for (2,0), held by R2
-          B  R2 waits for (1,0), held by R1
-
-        Maps: a letter marks each square that a robot holds, and an arrow points to the
-        square that it waits for. [A] is in the circle, (A) is stalled, ? is wanted but
-        free, o is held by a robot outside the jam, and ! is held twice.
-
-        """,
-    }
-  })
-}
-
 test "a second grant doesn't take an intersection off the list" with scenarios {
   with_tool(() => {
     script = """
@@ -638,48 +474,6 @@ test "a second grant doesn't take an intersection off the list" with scenarios {
         Worst intersections
         Square  Sides  Waiting  Share  Standoffs
         (1,1)       3   19m59s   100%          0
-
-        """,
-    }
-  })
-}
-
-test "a history leaves out second grants" with scenarios {
-  with_tool(() => {
-    script = """
-      0 R1 grant 1,0
-      0 R2 grant 2,0
-      1 R1 request 2,0
-      10 R2 grant 2,0
-      20 R2 grant 2,0
-      30 R1 grant 1,0
-      30 R1 release 2,0
-      """
-    expect run_command("history -", input: csv_of(script)) == CommandResult {
-      stdout: """
-        Jam 1: a line behind R2 at (2,0)
-        08:00:01 to 08:00:30 (29s), up to 1 robot, 29s of waiting, released
-
-        Time      Robots  Behind  What happened
-        08:00:01       1  R2      R1 waits for (2,0), held by R2 [line 4]
-        08:00:30       0          R1 releases (2,0) [line 8]
-                                  R1 stops waiting
-                                  The jam is released
-
-        08:00:01, as it formed and at its largest
-        Line behind R2, which isn't waiting for a square
-
-              0   1   2   3
-          -1  .   .   .   .
-           0  .   B> (A)  .
-           1  .   .   .   .
-
-          A  R2 is stalled
-          B  R1 waits for (2,0), held by R2
-
-        Maps: a letter marks each square that a robot holds, and an arrow points to the
-        square that it waits for. [A] is in the circle, (A) is stalled, ? is wanted but
-        free, o is held by a robot outside the jam, and ! is held twice.
 
         """,
     }

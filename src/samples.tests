@@ -37,3 +37,17 @@ pub const c = Robot(2)
 pub const d = Robot(3)
 
 pub fn square(x: i32, y: i32 = 0) -> Square { Square { x, y } }
+
+// Both robots of a standoff time out, and ask again at once.
+pub const timeouts = """
+  0 R1 grant 1,0
+  0 R2 grant 2,0
+  1 R1 request 2,0
+  1 R2 request 1,0
+  300 R1 release 2,0
+  300 R1 request 2,0
+  300 R2 release 1,0
+  300 R2 request 1,0
+  600 R2 rescue
+  600 R1 grant 2,0
+  """
