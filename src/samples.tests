@@ -51,3 +51,31 @@ pub const timeouts = """
   600 R2 rescue
   600 R1 grant 2,0
   """
+
+// R1's release of (1,1) is lost, and it comes back while R2 is there.
+pub const hidden_standoff = """
+  0 R1 grant 1,1
+  1 R1 grant 2,1
+  10 R2 grant 1,1
+  20 R2 request 2,1
+  20 R1 request 1,1
+  320 R2 rescue
+  321 R1 grant 1,1
+  """
+
+// R1's release of (1,1) is lost, and R2 has come and gone by the time that R3 wants it.
+pub const false_circle = """
+  0 R1 grant 1,1
+  0 R3 grant 1,2
+  1 R1 grant 2,1
+  2 R1 grant 2,2
+  3 R1 release 2,1
+  10 R2 grant 1,1
+  11 R2 grant 0,1
+  12 R2 release 1,1
+  20 R3 request 1,1
+  20 R1 request 1,2
+  22 R3 grant 1,1
+  23 R3 release 1,2
+  23 R1 grant 1,2
+  """
