@@ -190,3 +190,161 @@ test "a robot that withdraws and asks again at once doesn't stop waiting" with s
     }
   })
 }
+
+test "a chosen jam's retries are told while another jam changes" with scenarios {
+  with_tool(() => {
+    script = """
+      0 R1 grant 1,1
+      0 R2 grant 2,1
+      0 R3 grant 6,6
+      0 R4 grant 7,6
+      0 R5 grant 8,6
+      5 R2 request 1,1
+      25 R4 request 6,6
+      30 R2 request 1,1
+      30 R1 grant 1,1
+      30 R2 release 1,1
+      30 R5 request 7,6
+      30 R2 request 1,1
+      35 R5 release 7,6
+      35 R4 release 6,6
+      50 R2 request 1,1
+      65 R6 grant 0,9
+      """
+    expect run_command("history - --min-waiting 1m", input: csv_of(script)) == CommandResult {
+      stdout: """
+        Jam 1: a line behind R1 at (1,1)
+        08:00:05 to 08:01:05 (1m00s), up to 1 robot, 1m00s of waiting, unreleased
+
+        Time      Robots  Behind  What happened
+        08:00:05       1  R1      R2 waits for (1,1), held by R1 [line 7]
+        08:00:30       1  R1      R2 releases (1,1) [line 11]
+                                  R2 waits for (1,1), held by R1 [line 13]
+        The log ends with this jam still there.
+
+        08:00:05, as it formed and at its largest
+        Line behind R1, which isn't waiting for a square
+
+             0   1   2   3
+          0  .   .   .   .
+          1  .  (A)  B<  .
+          2  .   .   .   .
+
+          A  R1 is stalled
+          B  R2 waits for (1,1), held by R1
+
+        {legend}
+
+        """,
+    }
+  })
+}
+
+// Two lines join, and then break apart.
+const join_and_split = """
+  0 R1 grant 1,1
+  0 R2 grant 2,1
+  0 R3 grant 3,1
+  0 R4 grant 4,1
+  10 R2 request 1,1
+  12 R4 request 3,1
+  20 R3 request 2,1
+  30 R3 release 2,1
+  40 R1 rescue 8,8
+  40 R2 grant 1,1
+  """
+
+test "jams that join and break apart each get a whole history" with scenarios {
+  with_tool(() => {
+    expect run_command("history -", input: csv_of(join_and_split)) == CommandResult {
+      stdout: """
+        Jam 1: a line behind R1 at (1,1)
+        08:00:10 to 08:00:40 (30s), up to 3 robots, 50s of waiting, released after 1 rescue
+
+        Time      Robots  Behind  What happened
+        08:00:10       1  R1      R2 waits for (1,1), held by R1 [line 6]
+        08:00:20       3  R1      R3 waits for (2,1), held by R2 [line 8]
+                                  Joined by jam 2: R4
+        08:00:30       1  R1      R3 releases (2,1) [line 9]
+                                  R3 stops waiting
+                                  Jam 3 breaks away: R4
+        08:00:40       0          R1 is rescued, and set down on (8,8) [line 10]
+                                  R2 gets (1,1) [line 11]
+                                  The jam is released
+
+        08:00:10, as it formed
+        Line behind R1, which isn't waiting for a square
+
+             0   1   2   3
+          0  .   .   .   .
+          1  .  (A)  B<  o
+          2  .   .   .   .
+
+          A  R1 is stalled
+          B  R2 waits for (1,1), held by R1
+
+        08:00:20, at its largest
+        Line behind R1, which isn't waiting for a square
+
+             0   1   2   3   4   5
+          0  .   .   .   .   .   .
+          1  .  (A)  B<  C<  D<  .
+          2  .   .   .   .   .   .
+
+          A  R1 is stalled
+          B  R2 waits for (1,1), held by R1
+          C  R3 waits for (2,1), held by R2
+          D  R4 waits for (3,1), held by R3
+
+
+        Jam 2: a line behind R3 at (3,1)
+        08:00:12 to 08:00:20 (8s), up to 1 robot, 8s of waiting, joined jam 1
+
+        Time      Robots  Behind  What happened
+        08:00:12       1  R3      R4 waits for (3,1), held by R3 [line 7]
+        08:00:20       0          R3 waits for (2,1), held by R2 [line 8]
+                                  Joins jam 1: R4
+
+        08:00:12, as it formed and at its largest
+        Line behind R3, which isn't waiting for a square
+
+             2   3   4   5
+          0  .   .   .   .
+          1  o  (A)  B<  .
+          2  .   .   .   .
+
+          A  R3 is stalled
+          B  R4 waits for (3,1), held by R3
+
+
+        Jam 3: a line behind R3 at (3,1)
+        08:00:30 to 08:00:40 (10s), up to 1 robot, 10s of waiting, unreleased
+
+        Time      Robots  Behind  What happened
+        08:00:30       1  R3      Breaks away from jam 1: R4
+        The log ends with this jam still there.
+
+        08:00:30, as it formed and at its largest
+        Line behind R3, which isn't waiting for a square
+
+             2   3   4   5
+          0  .   .   .   .
+          1  o  (A)  B<  .
+          2  .   .   .   .
+
+          A  R3 is stalled
+          B  R4 waits for (3,1), held by R3
+
+        {legend}
+
+        """,
+    }
+  })
+}
+
+test "one number that no jam has is enough for no history to be told" with scenarios {
+  with_tool(() => {
+    expect run_command("history - 1 4", input: csv_of(join_and_split))
+      == refused("there's no jam 4: the log has 3 jams")
+  })
+}

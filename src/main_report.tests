@@ -303,3 +303,77 @@ test "a leap second doesn't make a standoff of waits that never overlapped" with
     expect run.exit_code == 0 and not run.stdout.contains("Standoffs:")
   })
 }
+
+test "a request that's repeated from another side is traffic on that side" with scenarios {
+  with_tool(() => {
+    script = """
+      0 R3 grant 1,1
+      0 R1 grant 0,1
+      0 R2 grant 2,1
+      0 R4 grant 7,7
+      1 R1 request 1,1
+      1 R2 request 1,1
+      2 R1 grant 0,0
+      3 R1 grant 1,0
+      4 R1 request 1,1
+      5 R5 request 7,7
+      9 R5 release 7,7
+      10 R5 request 7,7
+      11 R5 release 7,7
+      21 R3 rescue
+      """
+    expect run_command("report - --top 1", input: csv_of(script)) == CommandResult {
+      stdout: """
+        Log       14 events from 5 robots
+        Period    2027-01-05T08:00:00Z to 2027-01-05T08:00:21Z
+        Waiting   45s in 3 jams
+        Evidence  no faults
+
+        Lines behind a stalled robot: 3 jams, 45s of waiting
+        Jam  Began     Lasted  Peak  Waiting  At     Behind  Outcome
+          1  08:00:01     20s     2      40s  (1,1)  R3      unreleased after 1 rescue
+        Not shown: 2 jams, 5s of waiting
+
+        Worst intersections
+        Square  Sides  Waiting  Share  Standoffs
+        (1,1)       3      40s    89%          0
+
+        Worst squares elsewhere
+        Square  Sides  Waiting  Share  Standoffs
+        (7,7)       0       5s    11%          0
+
+        """,
+    }
+  })
+}
+
+test "a log that runs past midnight is reported with dates, in UTC" with scenarios {
+  with_tool(() => {
+    log = """
+      robot,X,Y,note,event,time
+      R2,1,1,,request,2027-01-05T23:59:50Z
+      R1,1,1,"parked, charging",grant,2027-01-05T23:59:00Z
+      R2,2,1,,grant,2027-01-05T23:59:00Z
+      R1,1,1,,release,2027-01-06T01:00:20+01:00
+      R2,1,1,,grant,2027-01-06T00:00:20.500Z
+
+      """
+    expect run_command("report -", input: log.replace("\n", "\r\n")) == CommandResult {
+      stdout: """
+        Log       5 events from 2 robots
+        Period    2027-01-05T23:59:00Z to 2027-01-06T00:00:20.500Z
+        Waiting   30.500s in 1 jam
+        Evidence  no faults
+
+        Lines behind a stalled robot: 1 jam, 30.500s of waiting
+        Jam  Began                  Lasted  Peak  Waiting  At     Behind  Outcome
+          1  2027-01-05T23:59:50Z  30.500s     1  30.500s  (1,1)  R1      released
+
+        Worst squares elsewhere
+        Square  Sides  Waiting  Share  Standoffs
+        (1,1)       1  30.500s   100%          0
+
+        """,
+    }
+  })
+}
