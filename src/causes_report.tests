@@ -3,7 +3,7 @@ import ./samples { evidence_of }
 
 fn summary_of(script: Str) -> Text {
   evidence = evidence_of("0 A grant 0,0\n0 B grant 1,0\n0 C grant 2,0\n0 D grant 3,0\n{script}")
-  summary(replay_all(evidence.events, (_, _, _) => {}), 10, Wording(evidence))
+  summary(replay_all(evidence.events), 10, Wording(evidence))
 }
 
 test "one jam's waiting is divided among the heads that it had" {

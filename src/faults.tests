@@ -3,7 +3,7 @@ import ./samples { evidence_of }
 
 fn faults_of(script: Str) -> Text {
   evidence = evidence_of(script)
-  list_faults(replay_all(evidence.events, (_, _, _) => {}), Wording(evidence))
+  list_faults(replay_all(evidence.events), Wording(evidence))
 }
 
 test "a sound log has no list of faults" {

@@ -15,7 +15,7 @@ const two_jams = """
 
 fn history_of(numbers: [Int], min_waiting: Duration = 0s, script: Str = two_jams) -> Text {
   evidence = evidence_of(script)
-  findings = replay_all(evidence.events, (_, _, _) => {})
+  findings = replay_all(evidence.events)
   chosen = choose(findings, numbers, min_waiting)
   var text = ""
   tell(evidence.events, findings, chosen, Wording(evidence), piece => text.add(piece))

@@ -108,7 +108,7 @@ fn print_causes(
 ) -> Findings {
   claim if succeeds { has_every_double_hold(result.faults, evidence.events) }
 
-  findings = replay_all(evidence.events, (_, _, _) => {})
+  findings = replay_all(evidence.events)
   write(causes_report.summary(findings, options.top, words))
   findings
 }
@@ -122,7 +122,7 @@ fn print_history(
 ) -> Findings {
   claim if succeeds { has_every_double_hold(result.faults, evidence.events) }
 
-  findings = replay_all(evidence.events, (_, _, _) => {})
+  findings = replay_all(evidence.events)
   chosen = history.choose(findings, numbers, options.min_waiting) catch e {
     message = "there's no jam {e.number}: the log has {findings.jams.size.with_noun("jam")}"
     fail BadInput { message }
@@ -146,7 +146,7 @@ fn print_maps(
   }
 
   write(snapshot.draw_all(evidence.events, moment, words))
-  replay_all(evidence.events, (_, _, _) => {})
+  replay_all(evidence.events)
 }
 
 fn Command.log(self) -> read cli.FileOrDash {

@@ -229,7 +229,7 @@ test "the double holds are exactly the model's" (seed: u32, is_faulty: Bool) {
     if is_shared or is_shared_again { lines.push(event.line) }
   }
 
-  findings = replay_all(events, (_, _, _) => {})
+  findings = replay_all(events)
   faults = findings.faults
   expect faults.filter(fault => fault.flaw is :held_twice(_)).map(fault => fault.event.line)
     == lines
@@ -266,13 +266,13 @@ test "a release is a fault just if its robot had nothing to give up" (seed: u32)
     }
   }
 
-  faults = replay_all(events, (_, _, _) => {}).faults
+  faults = replay_all(events).faults
   expect faults.filter(fault => fault.flaw is :not_held).map(fault => fault.event.line) == lines
 }
 
 test "a double hold is called a handover just if it's over at once" (seed: u32) {
   events = random_log(seed, true).map(event => Event { ..event, time: event.time.round_down(4s) })
-  findings = replay_all(events, (_, _, _) => {})
+  findings = replay_all(events)
   for fault in findings.faults.filter(fault => fault.flaw is :held_twice(_)) {
     holds = world_at(events, fault.event.time).holds
     is_over = holds.all(((robot, place)) => place != fault.square or robot == fault.event.robot)
@@ -293,8 +293,8 @@ test "in a sound log, the order of different robots' lines at one time changes n
     if is_contested(run) { copy run } else { run.sorted_by(event => -Int(event.robot)) }
   })
 
-  one = replay_all(events, (_, _, _) => {})
-  other = replay_all(reordered, (_, _, _) => {})
+  one = replay_all(events)
+  other = replay_all(reordered)
   expect one.jams == other.jams and one.ledger.by_jam == other.ledger.by_jam
 }
 
@@ -305,7 +305,7 @@ pub fn wording_for(events: [Event]) -> Wording {
 
 test "every circle that a history prints stood at the time beside it" (seed: u32, is_faulty: Bool) {
   events = random_log(seed, is_faulty)
-  findings = replay_all(events, (_, _, _) => {})
+  findings = replay_all(events)
   var text = ""
   chosen = history.choose(findings, [], 0s)
   history.tell(events, findings, chosen, wording_for(events), piece => text.add(piece))
@@ -367,7 +367,7 @@ test "a request that's still waiting is told just if it's no repeat" (seed: u32,
 
 test "the random logs have standoffs, joins and splits in them" {
   logs = List.filled_by(20, seed => random_log(u32(seed), false))
-  jams = logs.flat_map(events => replay_all(events, (_, _, _) => {}).jams)
+  jams = logs.flat_map(events => replay_all(events).jams)
   expect jams.count(jam => jam.cause.head is :standoff(_)) > 20
   expect jams.count(jam => jam.ending is :joined(_)) > 20
 

@@ -14,7 +14,7 @@ fn coarse_log(seed: u32, is_faulty: Bool, tick: Duration) -> List<Event> {
 
 // The lines of the part of the causes' report that has this title, without their padding.
 fn printed_causes(events: [Event], title: Str, top: Int = 1000) -> List<Text> {
-  text = causes_report.summary(replay_all(events, (_, _, _) => {}), top, wording_for(events))
+  text = causes_report.summary(replay_all(events), top, wording_for(events))
   section =
     text.split_text("\n\n").first_where(section => section.starts_with(title)) else return []
   section.lines().map(line => line.words().list().join(" "))

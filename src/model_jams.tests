@@ -206,7 +206,7 @@ test "each jam's number, head, square, rescues and outcome are the model's" (
   tick = each(1s, 8s)
   events =
     random_log(seed, is_faulty).map(event => Event { ..event, time: event.time.round_down(tick) })
-  findings = replay_all(events, (_, _, _) => {})
+  findings = replay_all(events)
   records = records_of(events)
   expect findings.jams.size == records.size
   for position, jam in findings.jams {
@@ -250,7 +250,7 @@ test "the report has each jam once, in the model's table and with its figures" (
   events = random_log(seed, is_faulty)
   words = wording_for(events)
   evidence = events.Evidence { events, names: events.Names { by_robot: [] } }
-  text = report.summary(evidence, replay_all(events, (_, _, _) => {}), Set(), events.size, words)
+  text = report.summary(evidence, replay_all(events), Set(), events.size, words)
   var printed = List<Text>()
   for table in text.split_text("\n\n").list()[1..] {
     for row in table.lines()[2..] {
@@ -274,7 +274,7 @@ test "the report has each jam once, in the model's table and with its figures" (
 test "each history is headed with the model's jam" (seed: u32, is_faulty: Bool) {
   events = random_log(seed, is_faulty)
   words = wording_for(events)
-  findings = replay_all(events, (_, _, _) => {})
+  findings = replay_all(events)
   var printed = List<Text>()
   history.tell(events, findings, history.choose(findings, [], 0s), words, piece => {
     if not piece.is_blank() { printed.push(piece.cut_text("\n\n").0) }

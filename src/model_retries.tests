@@ -58,8 +58,8 @@ fn with_retries(events: [Event], retry: Retry, seed: u32) -> List<Event> {
 
 test "retries change no jam, cause or waiting" (seed: u32, is_faulty: Bool) {
   events = roomy_log(seed, is_faulty, each(1s, 8s))
-  plain = replay_all(events, (_, _, _) => {})
-  retried = replay_all(with_retries(events, each(Retry.all), seed), (_, _, _) => {})
+  plain = replay_all(events)
+  retried = replay_all(with_retries(events, each(Retry.all), seed))
   expect retried.jams == plain.jams and retried.causes == plain.causes
   expect retried.ledger == plain.ledger
 }
@@ -80,7 +80,7 @@ test "in a sound log, no jam is grouped again for a retry, whatever else happens
 }
 
 fn histories(events: [Event]) -> Text {
-  findings = replay_all(events, (_, _, _) => {})
+  findings = replay_all(events)
   chosen = history.choose(findings, [], 0s)
   var text = ""
   history.tell(events, findings, chosen, wording_for(events), piece => text.add(piece))

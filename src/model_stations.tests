@@ -11,7 +11,7 @@ import ./wording { amount, span }
 // The lines of each part of the report, without their padding.
 fn printed_parts(events: [Event], stations: [Square], top: Int) -> List<List<Text>> {
   evidence = Evidence { events, names: Names { by_robot: [] } }
-  findings = replay_all(events, (_, _, _) => {})
+  findings = replay_all(events)
   text = report.summary(evidence, findings, Set.of(stations), top, wording_for(events))
   text.split_text("\n\n").map(part => part.lines().map(line => line.words().list().join(" ")))
 }

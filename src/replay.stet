@@ -550,8 +550,13 @@ pub fn Replay.finish(take self) -> Findings {
   }
 }
 
+pub fn ignore_moment(_replay: Replay, _events: [Event], _changes: [Change]) {}
+
 // Replays all the events, and shows `watch` the replay, the events and the changes of each moment.
-pub fn replay_all<E>(events: [Event], watch: fn(Replay, [Event], [Change]) fails E) -> Findings {
+pub fn replay_all<E>(
+  events: [Event],
+  watch: fn(Replay, [Event], [Change]) fails E = ignore_moment,
+) -> Findings {
   // The jams' waiting adds up to all the waiting that there was, and so do the squares' and
   // the causes'.
   claim if succeeds { result.ledger.by_jam.values().sum() == result.ledger.total }

@@ -2,9 +2,7 @@ import ./samples { a, at, c, evidence_of, square }
 
 const parked = "0 A grant 0,0\n0 B grant 1,0\n0 C grant 2,0\n0 D grant 3,0\n"
 
-fn findings_of(script: Str) -> Findings {
-  replay_all(evidence_of("{parked}{script}").events, (_, _, _) => {})
-}
+fn findings_of(script: Str) -> Findings { replay_all(evidence_of("{parked}{script}").events) }
 
 fn Findings.seconds_by_jam(self) -> List<i128> {
   @jams.map(jam => @ledger.charged_to(jam.id) / 1_000_000)
@@ -61,9 +59,7 @@ test "a standoff on the log's last line is still a standoff" {
   expect findings.jams[0].cause.head is :standoff(_)
 }
 
-test "an empty log has no jams" {
-  expect replay_all([], (_, _, _) => {}).jams.is_empty()
-}
+test "an empty log has no jams" { expect replay_all([]).jams.is_empty() }
 
 test "of two heads that a jam had for equally long, it's listed under the earlier" {
   [jam] = findings_of("1 B request 0,0\n5 B request 2,0\n9 B release 2,0").jams

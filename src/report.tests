@@ -3,7 +3,7 @@ import ./samples { evidence_of, square }
 
 fn summary_of(script: Str, top: Int = 10, stations: [Square] = []) -> Text {
   evidence = evidence_of(script)
-  findings = replay_all(evidence.events, (_, _, _) => {})
+  findings = replay_all(evidence.events)
   summary(evidence, findings, Set.of(stations), top, Wording(evidence))
 }
 
