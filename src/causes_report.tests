@@ -1,8 +1,8 @@
 import ./replay { replay_all }
-import ./samples { evidence_of }
+import ./samples { evidence_of, parked }
 
 fn summary_of(script: Str) -> Text {
-  evidence = evidence_of("0 A grant 0,0\n0 B grant 1,0\n0 C grant 2,0\n0 D grant 3,0\n{script}")
+  evidence = evidence_of("{parked}{script}")
   summary(replay_all(evidence.events), 10, Wording(evidence))
 }
 

@@ -1,6 +1,4 @@
-import ./samples { a, b, c, d, floor_of, square }
-
-const parked = "0 A grant 0,0\n0 B grant 1,0\n0 C grant 2,0\n0 D grant 3,0\n"
+import ./samples { a, b, c, d, floor_of, parked, square }
 
 fn groups_of(script: Str) -> List<Group> {
   floor = floor_of("{parked}{script}")

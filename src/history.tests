@@ -1,5 +1,18 @@
 import ./samples { evidence_of }
 
+// What `tell` writes: each history, and the blank lines between them.
+pub fn pieces_told(
+  events: [Event],
+  words: Wording,
+  numbers: [Int] = [],
+  min_waiting: Duration = 0s,
+) -> List<Text> {
+  findings = replay_all(events)
+  var pieces = List<Text>()
+  tell(events, findings, choose(findings, numbers, min_waiting), words, piece => pieces.push(piece))
+  pieces
+}
+
 // Jam 1 outlasts jam 2, and is still there at the end.
 const two_jams = """
   0 A grant 0,0
@@ -15,11 +28,7 @@ const two_jams = """
 
 fn history_of(numbers: [Int], min_waiting: Duration = 0s, script: Str = two_jams) -> Text {
   evidence = evidence_of(script)
-  findings = replay_all(evidence.events)
-  chosen = choose(findings, numbers, min_waiting)
-  var text = ""
-  tell(evidence.events, findings, chosen, Wording(evidence), piece => text.add(piece))
-  text
+  pieces_told(evidence.events, Wording(evidence), numbers, min_waiting).join("")
 }
 
 test "a history runs from the jam's forming to its release" {

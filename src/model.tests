@@ -5,7 +5,7 @@ import time
 import ./events { Action, Event, Evidence, Names, Robot, Square }
 import ./faults { fault_line, list_faults }
 import ./groups { Group, Head }
-import ./history
+import ./history { pieces_told }
 import ./ledger { JamId }
 import ./narration { Scene }
 import ./replay { Replay, moments, replay_all }
@@ -306,9 +306,7 @@ pub fn wording_for(events: [Event]) -> Wording {
 test "every circle that a history prints stood at the time beside it" (seed: u32, is_faulty: Bool) {
   events = random_log(seed, is_faulty)
   findings = replay_all(events)
-  var text = ""
-  chosen = history.choose(findings, [], 0s)
-  history.tell(events, findings, chosen, wording_for(events), piece => text.add(piece))
+  text = pieces_told(events, wording_for(events)).join("")
 
   var now = at(0), circles = 0
   for line in text.lines() {

@@ -2,7 +2,7 @@
 // itself. It is written from NOTES.md, and looks at the whole floor afresh at every moment.
 import ./events { Event, Evidence, Names, Robot, Square }
 import ./groups { Head }
-import ./history
+import ./history { pieces_told }
 import ./jams { Jam }
 import ./model { World, random_log, wording_for, world_at }
 import ./replay { replay_all }
@@ -274,11 +274,8 @@ test "the report has each jam once, in the model's table and with its figures" (
 test "each history is headed with the model's jam" (seed: u32, is_faulty: Bool) {
   events = random_log(seed, is_faulty)
   words = wording_for(events)
-  findings = replay_all(events)
-  var printed = List<Text>()
-  history.tell(events, findings, history.choose(findings, [], 0s), words, piece => {
-    if not piece.is_blank() { printed.push(piece.cut_text("\n\n").0) }
-  })
+  histories = pieces_told(events, words).filter(piece => not piece.is_blank())
+  printed = histories.map(history => Text(history.cut_text("\n\n").0))
 
   var expected = List<Text>()
   for position, jam in records_of(events) {

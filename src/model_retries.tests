@@ -3,7 +3,7 @@ import random
 import time
 import ./events { Action, Event, Robot }
 import ./floor { Fault }
-import ./history
+import ./history { pieces_told }
 import ./intersections { Traffic }
 import ./ledger { JamId }
 import ./model { World, random_log, robot_count, square_count, wording_for }
@@ -79,13 +79,7 @@ test "in a sound log, no jam is grouped again for a retry, whatever else happens
   expect regroupings(with_retries(events, each(Retry.all), seed)) == regroupings(events)
 }
 
-fn histories(events: [Event]) -> Text {
-  findings = replay_all(events)
-  chosen = history.choose(findings, [], 0s)
-  var text = ""
-  history.tell(events, findings, chosen, wording_for(events), piece => text.add(piece))
-  text
-}
+fn histories(events: [Event]) -> Text { pieces_told(events, wording_for(events)).join("") }
 
 test "a history says that a robot stops waiting just when it gives up" (
   seed: u32,

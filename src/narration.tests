@@ -1,9 +1,7 @@
 import ./replay { replay_all }
-import ./samples { evidence_of }
+import ./samples { evidence_of, parked }
 
-const parked = "0 A grant 0,0\n0 B grant 1,0\n0 C grant 2,0\n0 D grant 3,0\n"
-
-// What's said of each jam that the script's last moment touches. The script starts on line 6.
+// What's said of each jam that the script's last moment touches.
 fn last_told(script: Str) -> List<List<Text>> {
   evidence = evidence_of("{parked}{script}")
   words = Wording(evidence)

@@ -1,6 +1,4 @@
-import ./samples { a, at, c, evidence_of, square }
-
-const parked = "0 A grant 0,0\n0 B grant 1,0\n0 C grant 2,0\n0 D grant 3,0\n"
+import ./samples { a, at, c, evidence_of, parked, square }
 
 fn findings_of(script: Str) -> Findings { replay_all(evidence_of("{parked}{script}").events) }
 

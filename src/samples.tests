@@ -36,6 +36,9 @@ pub const b = Robot(1)
 pub const c = Robot(2)
 pub const d = Robot(3)
 
+// Those four robots in a row. A script that follows this starts on line 6.
+pub const parked = "0 A grant 0,0\n0 B grant 1,0\n0 C grant 2,0\n0 D grant 3,0\n"
+
 pub fn square(x: i32, y: i32 = 0) -> Square { Square { x, y } }
 
 // Both robots of a standoff time out, and ask again at once.
