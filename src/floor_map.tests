@@ -1,5 +1,6 @@
 import ./groups { find_groups }
-import ./model { random_log, wording_for, world_at }
+import ./model { world_at }
+import ./random_logs { random_log, wording_for }
 import ./replay { replay_all }
 import ./samples { evidence_of, floor_of, square }
 

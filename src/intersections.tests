@@ -1,6 +1,7 @@
 import random
 import ./groups { Head }
-import ./model { random_log, world_at }
+import ./model { world_at }
+import ./random_logs { random_log }
 import ./replay { moments, replay_all }
 import ./samples { evidence_of, square }
 

@@ -1,19 +1,17 @@
 // Compares the replay with a slow model, which works out every second from the start of the log.
 // The model is written from README.md's words, and World calls none of the program's logic.
-import random
 import time
-import ./events { Action, Event, Evidence, Names, Robot, Square }
+import ./events { Event, Robot, Square }
 import ./faults { fault_line, list_faults }
 import ./groups { Group, Head }
 import ./history { pieces_told }
 import ./ledger { JamId }
 import ./narration { Scene }
+import ./random_logs { random_log, wording_for }
 import ./replay { Replay, moments, replay_all }
-import ./samples { at, square }
-import ./wording { Wording }
+import ./samples { at }
 
 pub const robot_count = 6
-pub const square_count = 8
 
 pub data World {
   holds: List<(Robot, Square)> = [],
@@ -98,33 +96,6 @@ pub fn world_at(events: [Event], time: Moment) -> World {
   }
 
   world
-}
-
-// A crowded floor, with several events at most moments. A faulty log may grant any square.
-pub fn random_log(seed: u32, is_faulty: Bool) -> List<Event> {
-  var rng = random.new(seed), events = List<Event>(), world = World {}, second = 0
-  for line in 0..120 {
-    second += rng.below(3)
-    robot = Robot(rng.below(robot_count))
-    place = square(i32(rng.below(square_count)))
-    wanted = world.wanted(robot) else place
-    held = world.holds.filter(hold => hold.0 == robot)
-    action: Action = match rng.below(20) {
-      _ if held.is_empty() and world.holder(place) is none => :grant(place)
-      0..=9 => :request(place)
-      10..=14 if is_faulty or world.holder(wanted) is none => :grant(wanted)
-      15 => :rescue(if is_faulty and rng.below(2) == 0 { place } else { none })
-      16 if is_faulty or world.wanted(robot) is not none => :release(wanted)
-      _ if held.size > 1 => :release(held[0].1)
-      else => continue
-    }
-
-    event = Event { time: at(second), line, robot, action }
-    world.apply(event)
-    events.push(event)
-  }
-
-  events
 }
 
 fn check_head(world: World, group: Group) {
@@ -271,7 +242,7 @@ test "a release is a fault just if its robot had nothing to give up" (seed: u32)
 }
 
 test "a double hold is called a handover just if it's over at once" (seed: u32) {
-  events = random_log(seed, true).map(event => Event { ..event, time: event.time.round_down(4s) })
+  events = random_log(seed, true, 4s)
   findings = replay_all(events)
   for fault in findings.faults.filter(fault => fault.flaw is :held_twice(_)) {
     holds = world_at(events, fault.event.time).holds
@@ -296,11 +267,6 @@ test "in a sound log, the order of different robots' lines at one time changes n
   one = replay_all(events)
   other = replay_all(reordered)
   expect one.jams == other.jams and one.ledger.by_jam == other.ledger.by_jam
-}
-
-// Each robot's name is its number.
-pub fn wording_for(events: [Event]) -> Wording {
-  Wording(Evidence { events, names: Names { by_robot: List.filled_by(robot_count, n => "{n}") } })
 }
 
 test "every circle that a history prints stood at the time beside it" (seed: u32, is_faulty: Bool) {
@@ -337,9 +303,7 @@ test "no change to a jam's head or members goes untold" (seed: u32, is_faulty: B
 }
 
 test "a request that's still waiting is told just if it's no repeat" (seed: u32, is_faulty: Bool) {
-  tick = each(1s, 8s)
-  events =
-    random_log(seed, is_faulty).map(event => Event { ..event, time: event.time.round_down(tick) })
+  events = random_log(seed, is_faulty, each(1s, 8s))
   words = wording_for(events)
   var world = World {}
   _ = replay_all(events, (replay, moment, changes) => {
@@ -361,22 +325,4 @@ test "a request that's still waiting is told just if it's no repeat" (seed: u32,
       expect told.contains("[line {event.line}]") == is_news
     }
   })
-}
-
-test "the random logs have standoffs, joins and splits in them" {
-  logs = List.filled_by(20, seed => random_log(u32(seed), false))
-  jams = logs.flat_map(events => replay_all(events).jams)
-  expect jams.count(jam => jam.cause.head is :standoff(_)) > 20
-  expect jams.count(jam => jam.ending is :joined(_)) > 20
-
-  var splits = 0
-  for events in logs {
-    _ = replay_all(events, (_, _, changes) => {
-      splits += changes.count(change => {
-        change.before is none and change.arrivals.any(move => move.other is not none)
-      })
-    })
-  }
-
-  expect splits > 20
 }

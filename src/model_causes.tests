@@ -2,15 +2,11 @@
 // takes its stretches from the model of jams.
 import ./causes_report
 import ./events { Event, Robot }
-import ./model { random_log, robot_count, wording_for, world_at }
+import ./model { robot_count, world_at }
 import ./model_jams { Record, Stretch, records_of }
+import ./random_logs { random_log, wording_for }
 import ./replay { replay_all }
 import ./wording { amount, span }
-
-// A coarse clock crowds events into moments, so that rescues and circles share their times.
-fn coarse_log(seed: u32, is_faulty: Bool, tick: Duration) -> List<Event> {
-  random_log(seed, is_faulty).map(event => Event { ..event, time: event.time.round_down(tick) })
-}
 
 // The lines of the part of the causes' report that has this title, without their padding.
 fn printed_causes(events: [Event], title: Str, top: Int = 1000) -> List<Text> {
@@ -25,7 +21,7 @@ fn waiting_in(stretches: [Stretch]) -> Text {
 }
 
 test "the waiting behind each kind of head is the model's" (seed: u32, is_faulty: Bool) {
-  events = coarse_log(seed, is_faulty, each(1s, 8s))
+  events = random_log(seed, is_faulty, each(1s, 8s))
   all = records_of(events).flat_map(jam => jam.stretches)
   expect printed_causes(events, "Behind circles") == [
     "Behind circles {waiting_in(all.filter(stretch => stretch.front is :circle(_)))}",
@@ -62,7 +58,7 @@ fn expected_table(title: Str, headings: Str, noun: Str, rows: [Row], top: Int) -
 }
 
 test "the stalled robots are the model's" (seed: u32, is_faulty: Bool) {
-  events = coarse_log(seed, is_faulty, each(1s, 8s))
+  events = random_log(seed, is_faulty, each(1s, 8s))
   all = stretches_of(events)
   var rows = List<Row>()
   for number in 0..robot_count {
@@ -98,7 +94,7 @@ fn jam_before(records: [Record], robot: Robot, time: Moment) -> (Int, Moment)? {
 }
 
 test "the rescues are the model's" (seed: u32, is_faulty: Bool) {
-  events = coarse_log(seed, is_faulty, each(1s, 8s))
+  events = random_log(seed, is_faulty, each(1s, 8s))
   records = records_of(events)
   var in_jams = List<(Duration, Row)>(), in_none = List<Row>()
   for event in events.filter(event => event.action is :rescue(_)) {
@@ -129,7 +125,7 @@ test "the rescues are the model's" (seed: u32, is_faulty: Bool) {
 }
 
 test "the standoffs are the model's" (seed: u32, is_faulty: Bool) {
-  events = coarse_log(seed, is_faulty, each(1s, 8s))
+  events = random_log(seed, is_faulty, each(1s, 8s))
   records = records_of(events)
   all = stretches_of(events)
   var rows = List<Row>()

@@ -4,7 +4,8 @@ import ./events { Event, Evidence, Names, Robot, Square }
 import ./groups { Head }
 import ./history { pieces_told }
 import ./jams { Jam }
-import ./model { World, random_log, wording_for, world_at }
+import ./model { World, world_at }
+import ./random_logs { random_log, wording_for }
 import ./replay { replay_all }
 import ./report
 import ./snapshot
@@ -202,10 +203,7 @@ test "each jam's number, head, square, rescues and outcome are the model's" (
   seed: u32,
   is_faulty: Bool,
 ) {
-  // A coarse clock crowds events into moments, so that jams join and break in several ways at once.
-  tick = each(1s, 8s)
-  events =
-    random_log(seed, is_faulty).map(event => Event { ..event, time: event.time.round_down(tick) })
+  events = random_log(seed, is_faulty, each(1s, 8s))
   findings = replay_all(events)
   records = records_of(events)
   expect findings.jams.size == records.size

@@ -1,60 +1,14 @@
 // Adds retries to random logs, and compares what comes of each log with and without them.
-import random
 import time
-import ./events { Action, Event, Robot }
+import ./events { Event, Robot }
 import ./floor { Fault }
 import ./history { pieces_told }
 import ./intersections { Traffic }
 import ./ledger { JamId }
-import ./model { World, random_log, robot_count, square_count, wording_for }
+import ./model { World }
+import ./random_logs { Retry, roomy_log, square_count, with_retries, wording_for }
 import ./replay { moments, replay_all }
 import ./samples { at }
-
-type Retry = repeat | withdraw_and_ask | second_grant
-
-// The lines with which the robot could retry in this world.
-fn Retry.actions(self, world: World, robot: Robot) -> List<Action> {
-  match (self, world.wanted(robot)) {
-    (:repeat, some(place)) => [:request(place)]
-    (:withdraw_and_ask, some(place)) => [:release(place), :request(place)]
-    (:second_grant, _) => {
-      held = world.holds.filter(hold => hold.0 == robot and not world.overtaken.has(hold))
-      held.first_items(2).map(hold => Action.grant(hold.1))
-    }
-    else => []
-  }
-}
-
-// A random log with room between its line numbers. A coarse clock crowds its events into moments.
-fn roomy_log(seed: u32, is_faulty: Bool, tick: Duration) -> List<Event> {
-  random_log(seed, is_faulty).map(event => {
-    Event { ..event, time: event.time.round_down(tick), line: event.line * 100 }
-  })
-}
-
-// Between any two lines, about half of the robots retry: at the time of either, or between them.
-fn with_retries(events: [Event], retry: Retry, seed: u32) -> List<Event> {
-  var rng = random.new(seed), world = World {}, log = List<Event>()
-  for position, event in events {
-    world.apply(event)
-    log.push(event)
-    next = events.get(position + 1) else break
-    now = event.time + (next.time - event.time) * rng.below(3) / 2
-    for number in 0..robot_count {
-      if rng.below(2) == 0 { continue }
-      for action in retry.actions(world, Robot(number)) {
-        log.push(Event {
-          time: now,
-          line: log[log.size - 1].line + 1,
-          robot: Robot(number),
-          action,
-        })
-      }
-    }
-  }
-
-  log
-}
 
 test "retries change no jam, cause or waiting" (seed: u32, is_faulty: Bool) {
   events = roomy_log(seed, is_faulty, each(1s, 8s))

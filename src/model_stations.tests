@@ -1,8 +1,8 @@
 // Compares the report's tables of jams, given some stations, with a slow model. It is written from
 // the ticket's words and rule 4 of NOTES.md, and takes its jams from the model of jams.
 import ./events { Event, Evidence, Names, Square }
-import ./model { random_log, square_count, wording_for }
 import ./model_jams { Record, records_of }
+import ./random_logs { random_log, square_count, wording_for }
 import ./replay { replay_all }
 import ./report
 import ./samples { square }
@@ -40,10 +40,8 @@ fn station_row(jams: [Record], station: Square) -> Text {
 }
 
 test "the table of stations is the model's" (seed: u32, is_faulty: Bool, bits: u8) {
-  // A coarse clock makes for ties.
   (tick, top) = each((1s, 1000), (8s, 1000), (8s, 2))
-  events =
-    random_log(seed, is_faulty).map(event => Event { ..event, time: event.time.round_down(tick) })
+  events = random_log(seed, is_faulty, tick)
   jams = records_of(events)
   stations = stations_of(bits)
   ranked = stations
