@@ -1,5 +1,5 @@
 // Compares the report's tables of jams, given some stations, with a slow model. It is written from
-// the ticket's words and rule 4 of NOTES.md, and takes its jams from the model of jams.
+// "Stations" in README.md and rule 4 of NOTES.md, and takes its jams from the model of jams.
 import ./events { Event, Evidence, Names, Square }
 import ./model_jams { Record, records_of }
 import ./random_logs { random_log, square_count, wording_for }
