@@ -68,16 +68,6 @@ pub fn Floor.open_wait(self, robot: Robot, time: Moment) -> Int? {
   if withdrawal.time == time { withdrawal.line } else { none }
 }
 
-// Whether the event asks for the square that its robot is already waiting for, or is a second
-// grant: one to a robot whose hold on the square isn't overtaken.
-pub fn Floor.is_repeat(self, event: Event) -> Bool {
-  match event.action {
-    :request(square) => @wanted(event.robot) == square
-    :grant(square) => @holder(square) == event.robot
-    :release(_) | :rescue(_) => false
-  }
-}
-
 spec fn lists_double_hold(faults: [Fault], event: Event, square: Square) -> Bool {
   faults.last() is some(fault)
     and fault.event == event

@@ -74,9 +74,9 @@ const signs = ascii_set("[]()<>.?!")
 test "a map and its key show each square's holder, and mark it if it's held twice" (seed: u32) {
   events = random_log(seed, true)
   words = wording_for(events)
-  _ = replay_all(events, (replay, moment, changes) => {
-    world = world_at(events, moment[0].time)
-    for change in changes {
+  _ = replay_all(events, (replay, step) => {
+    world = world_at(events, replay.now)
+    for change in step.changes {
       group = change.after else continue
       [_, picture, listing] = draw(replay.floor, group, words).split_text("\n\n").list()
         else panic("a map has three parts")

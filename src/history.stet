@@ -115,12 +115,12 @@ pub fn tell<E>(
 ) {
   is_chosen = Set.of(chosen)
   var stories = Map<JamId, Story>(), written = 0
-  _ = replay_all(events, (replay, moment, changes) => {
-    now = moment[0].time
-    if changes.any(change => is_chosen.has(change.jam))
-        or moment.any(event => names_any(replay, event, is_chosen)) {
-      scene = Scene(replay, moment, changes, words)
-      for change in changes {
+  _ = replay_all(events, (replay, step) => {
+    now = replay.now
+    if step.changes.any(change => is_chosen.has(change.jam))
+        or step.effects.any(effect => names_any(replay, effect.event, is_chosen)) {
+      scene = Scene(replay, step, words)
+      for change in step.changes {
         if not is_chosen.has(change.jam) { continue }
         edit story = stories.get_or_insert_by(change.jam, () => Story {})
         story.add_rows(scene.narrate(change), change.after, now, words)

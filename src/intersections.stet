@@ -2,9 +2,9 @@
 // told from other squares by the traffic that runs through them.
 import unicode
 import ./changes { Change }
-import ./events { Action, Event, Robot, Square }
+import ./events { Action, Robot, Square }
 import ./ledger { JamId, Ledger, Waiting }
-import ./replay { Replay }
+import ./replay { Step }
 import ./wording { amount }
 
 const min_intersection_sides = 3
@@ -41,16 +41,18 @@ pub type Traffic {
 
 pub fn Traffic.new() -> Traffic { Traffic {} }
 
-// Takes in the moment that the replay has just been through.
-pub fn Traffic.observe(edit self, replay: Replay, events: [Event], changes: [Change]) {
-  repeats = Set.of(replay.repeats)
-  for event in events {
-    if event.action is :grant(_) and repeats.has(event.line) { continue }
+// Takes in one moment of the replay.
+pub fn Traffic.observe(edit self, step: Step) {
+  for effect in step.effects {
+    // A second grant would make an old square its robot's newest, though the robot hasn't moved. A
+    // repeated request does count, since its robot may have moved and be asking from another side.
+    if effect.repeat == :second_grant { continue }
+    event = effect.event
     if event.action is :request(square) | :grant(square) { @connect(event.robot, square) }
     @trails.get_or_insert_by(event.robot, () => Trail {}).follow(event.action)
   }
 
-  for change in changes { @count_standoff(change) }
+  for change in step.changes { @count_standoff(change) }
 }
 
 // A circle can come to want other squares while it stands, if its robots are rerouted.

@@ -2,15 +2,12 @@ import random
 import ./groups { Head }
 import ./model { world_at }
 import ./random_logs { random_log }
-import ./replay { moments, replay_all }
+import ./replay { Replay, moments, replay_all }
 import ./samples { evidence_of, square }
 
 fn observe_all(script: Str) -> (Traffic, Ledger) {
   var traffic = Traffic.new()
-  findings = replay_all(evidence_of(script).events, (replay, events, changes) => {
-    traffic.observe(replay, events, changes)
-  })
-
+  findings = replay_all(evidence_of(script).events, (_, step) => traffic.observe(step))
   (traffic, findings.ledger)
 }
 
@@ -128,8 +125,7 @@ test "each square counts every standoff whose circle wanted it" (seed: u32, is_f
   // A standoff goes by its jam and the time that the jam got that head.
   var heads = Map<JamId, (Head, Moment)>(), wanted = Set<(JamId, Moment, Square)>()
   for run in moments(events) {
-    changes = replay.step(run)
-    traffic.observe(replay, run, changes)
+    traffic.observe(replay.step(run))
     world = world_at(events, replay.now)
     for jam, group in replay.current {
       if heads.get(jam)?.0 != group.head { heads[jam] = (group.head, replay.now) }

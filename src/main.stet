@@ -91,10 +91,7 @@ fn print_report(
 
   stations = Set.of(options.stations.map(station => station.square))
   var traffic = Traffic.new()
-  findings = replay_all(evidence.events, (replay, events, changes) => {
-    traffic.observe(replay, events, changes)
-  })
-
+  findings = replay_all(evidence.events, (_, step) => traffic.observe(step))
   write(report.summary(evidence, findings, stations, options.top, words))
   write(traffic.worst_squares(findings.ledger, stations, options.top))
   findings

@@ -29,9 +29,9 @@ test "every circle that a history prints stood at the time beside it" (seed: u32
 test "no change to a jam's head or members goes untold" (seed: u32, is_faulty: Bool) {
   events = random_log(seed, is_faulty)
   words = wording_for(events)
-  _ = replay_all(events, (replay, moment, changes) => {
-    scene = Scene(replay, moment, changes, words)
-    for change in changes {
+  _ = replay_all(events, (replay, step) => {
+    scene = Scene(replay, step, words)
+    for change in step.changes {
       is_same = change.before?.head == change.after?.head
         and change.arrivals.is_empty()
         and change.departures.is_empty()
@@ -44,7 +44,8 @@ test "a request that's still waiting is told just if it's no repeat" (seed: u32,
   events = random_log(seed, is_faulty, each(1s, 8s))
   words = wording_for(events)
   var world = World {}
-  _ = replay_all(events, (replay, moment, changes) => {
+  _ = replay_all(events, (replay, step) => {
+    moment = events.filter(event => event.time == replay.now)
     var repeats = Set<Int>()
     for event in moment {
       if event.action is :request(place) and world.wanted(event.robot) == place {
@@ -54,9 +55,9 @@ test "a request that's still waiting is told just if it's no repeat" (seed: u32,
       world.apply(event)
     }
 
-    scene = Scene(replay, moment, changes, words)
+    scene = Scene(replay, step, words)
     of_unchanged = scene.unchanged.keys().flat_map(jam => scene.narrate_unchanged(jam))
-    told = (changes.flat_map(change => scene.narrate(change)) + of_unchanged).join("\n")
+    told = (step.changes.flat_map(change => scene.narrate(change)) + of_unchanged).join("\n")
     for event in moment {
       :request(place) = event.action else continue
       is_news = world.wanted(event.robot) == place and not repeats.has(event.line)

@@ -79,8 +79,8 @@ test "every second's jams, and their waiting, are the model's" (seed: u32, is_fa
 test "a standoff is listed at a square that its circle wanted" (seed: u32, is_faulty: Bool) {
   events = random_log(seed, is_faulty)
   var last_heads = Map<JamId, Head>()
-  findings = replay_all(events, (_, _, changes) => {
-    for change in changes {
+  findings = replay_all(events, (_, step) => {
+    for change in step.changes {
       if change.after is some(group) { last_heads[change.jam] = group.head }
     }
   })

@@ -18,8 +18,8 @@ test "retries change no jam, cause or waiting" (seed: u32, is_faulty: Bool) {
 // Each jam that's grouped again, and when. That takes time in proportion to the jam's size.
 fn regroupings(events: [Event]) -> List<(Moment, JamId)> {
   var all = List<(Moment, JamId)>()
-  _ = replay_all(events, (replay, _, changes) => {
-    all.extend(changes.map(change => (replay.now, change.jam)))
+  _ = replay_all(events, (replay, step) => {
+    all.extend(step.changes.map(change => (replay.now, change.jam)))
   })
 
   all
@@ -37,7 +37,7 @@ test "second grants change nothing in any history" (seed: u32, is_faulty: Bool) 
 
 fn squares_and_faults(events: [Event]) -> (Text, List<Fault>) {
   var traffic = Traffic.new()
-  findings = replay_all(events, (replay, run, changes) => traffic.observe(replay, run, changes))
+  findings = replay_all(events, (_, step) => traffic.observe(step))
   (traffic.worst_squares(findings.ledger, Set(), square_count), findings.faults)
 }
 

@@ -4,7 +4,7 @@ import ./events { Event, Robot }
 import ./floor { Floor }
 import ./groups { Group, Link, is_jam }
 import ./ledger { JamId }
-import ./replay { Replay }
+import ./replay { Replay, Step }
 import ./wording { Wording, jam_number, series }
 
 // One moment of the replay. The floor is as it stands after all of the moment's events.
@@ -19,17 +19,17 @@ pub type Scene {
   words: read Wording,
 }
 
-pub fn Scene.new(replay: Replay, events: [Event], changes: [Change], words: Wording) -> Scene {
+pub fn Scene.new(replay: Replay, step: Step, words: Wording) -> Scene {
   claim identical(result.floor, replay.floor)
 
   // Robots that retry every second would bury the story.
-  repeats = Set.of(replay.repeats)
-  news = events.filter(event => not repeats.has(event.line))
+  news = step.effects.filter(effect => effect.repeat is none).map(effect => effect.event)
   var by_link = news.group_by(event => Link.robot(event.robot))
   for event in news {
     by_link.get_or_insert(:square(event.action.square() else continue), []).push(event)
   }
 
+  changes = step.changes
   new_jams = Set.of(changes.filter(change => change.before is none).map(change => change.jam))
   ended_jams = Set.of(changes.filter(change => change.after is none).map(change => change.jam))
 

@@ -6,9 +6,9 @@ fn last_told(script: Str) -> List<List<Text>> {
   evidence = evidence_of("{parked}{script}")
   words = Wording(evidence)
   var told = List<List<Text>>()
-  _ = replay_all(evidence.events, (replay, events, changes) => {
-    scene = Scene(replay, events, changes, words)
-    told = changes.map(change => scene.narrate(change))
+  _ = replay_all(evidence.events, (replay, step) => {
+    scene = Scene(replay, step, words)
+    told = step.changes.map(change => scene.narrate(change))
       + scene.unchanged.keys().map(jam => scene.narrate_unchanged(jam))
   })
 

@@ -50,8 +50,8 @@ test "the random logs have standoffs, joins and splits in them" {
 
   var splits = 0
   for events in logs {
-    _ = replay_all(events, (_, _, changes) => {
-      splits += changes.count(change => {
+    _ = replay_all(events, (_, step) => {
+      splits += step.changes.count(change => {
         change.before is none and change.arrivals.any(move => move.other is not none)
       })
     })

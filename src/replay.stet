@@ -4,6 +4,7 @@ part proofs/past, proofs/replay, proofs/waiting
 
 import ./causes { Causes, Standoff, cause_of, is_cause_of, place_in }
 import ./changes { Change, are_numbered, compare, hands_on }
+import ./effects { Effect, effective_events, named_state, repeat_of }
 import ./events { Event, Robot, Square }
 import ./floor { Fault, Floor, Wait, has_every_double_hold }
 import ./groups {
@@ -27,9 +28,12 @@ pub type Replay {
   handovers: Set<Int> = Set(),
   ledger: Ledger,
   pub readonly now: Moment,
-  pub readonly repeats: List<Int> = [],  // the lines at `now` that only repeat a request or a grant
   pub readonly log: ProofOnly<List<Event>> = proof_only([]),  // the events so far
 }
+
+// What one moment did: an effect for each of its lines, and a change for each jam that was grouped
+// again. The effects are in the order of the events, and the changes in the order of their jams.
+pub data Step { effects: List<Effect>, changes: List<Change> }
 
 // What a whole log comes to. The ledger has no open tabs. `handovers` has the lines of the double
 // holds that every other robot ended at the same moment, which may only be lines out of order.
@@ -141,15 +145,15 @@ pub fn Replay.new(start: Moment) -> Replay {
 // The current jam that this robot or wanted square is in.
 pub fn Replay.jam_with(self, link: Link) -> JamId? { @jam_of.get(link) }
 
-// Applies all the events of one moment, and returns what became of the jams that they may have
-// changed.
-pub fn Replay.step(edit self, events: [Event]) -> List<Change> {
+// Applies all the events of one moment.
+pub fn Replay.step(edit self, events: [Event]) -> Step {
   require not events.is_empty()
   proved require @is_sound() and (@log.is_empty() or events[0].time != @now)
   proved require every event in events { event.time == events[0].time }
   claim @is_sound() and @log == old @log + events and @now == events[0].time
 
-  claim every change in result {
+  claim result.effects.map(effect => effect.event) == events
+  claim every change in result.changes {
     if change.after is some(group) { is_jam(@floor, group) }
   }
 
@@ -172,9 +176,13 @@ pub fn Replay.step(edit self, events: [Event]) -> List<Change> {
   proof waiting_grows(@log, events)
   @now = events[0].time
   @ledger.advance(@now)
-  effective = @apply(events)
+  earlier_faults = @floor.faults.size
+  effects = @move_floor(events)
+  @note_handovers(earlier_faults)
+  @note_rescues(events)
   proof the_past_stays_true(old self, self, events)
 
+  effective = effective_events(@floor, effects)
   var touched = Map<JamId, Group>()
   robots = @take_touched(effective, edit touched)
   proof the_rest_still_stand(old self, self, effective, robots)
@@ -199,40 +207,14 @@ pub fn Replay.step(edit self, events: [Event]) -> List<Change> {
   }
 
   if @ledger.tabs.size != @floor.waits.size { panic("every waiting robot is in a jam") }
-  changes
+  Step { effects, changes }
 }
 
-// The wait of the event's robot, and the holder of its square.
-fn named_state(floor: Floor, event: Event) -> (Wait?, Robot?) {
-  holder = if event.action.square() is some(square) { floor.holder(square) } else { none }
-  (floor.waits.get(event.robot), holder)
-}
-
-// Leaves out the events whose robot and square are as they were `before` the moment, so that a
-// retry costs the same in a jam of any size. A rescue stays in, since it frees squares that it
-// doesn't name.
-fn effective_events(floor: Floor, events: [Event], before: [(Wait?, Robot?)]) -> List<Event> {
-  proved require before.size == events.size
-  claim every at, event in events {
-    if event.action is :rescue(_) or named_state(floor, event) != before[at] { result.has(event) }
-  }
-
-  var effective = List<Event>()
-  for at, event in events {
-    if event.action is :rescue(_) or named_state(floor, event) != before[at] {
-      effective.push(event)
-    }
-  }
-
-  effective
-}
-
-// Returns the events that may have changed a jam.
-fn Replay.apply(edit self, events: [Event]) -> List<Event> {
+fn Replay.move_floor(edit self, events: [Event]) -> List<Effect> {
   proved require @floor.follows(@log) and every event in events { event.time == @now }
   claim @log == old @log + events and @floor.follows(@log)
-  claim changes_only(old @floor, @floor, result)
-  claim has_same_heads(old @jams, @jams) and @causes.standoffs == old @causes.standoffs
+  claim result.map(effect => effect.event) == events
+  claim changes_only(old @floor, @floor, effective_events(@floor, result))
 
   // A robot that's waiting both before and after is in the same wait, unless it was relieved.
   claim every robot: Robot {
@@ -241,41 +223,48 @@ fn Replay.apply(edit self, events: [Event]) -> List<Event> {
     }
   }
 
-  states = events.map(event => named_state(@floor, event))
-  earlier_faults = @floor.faults.size
-  @repeats.clear()
+  var effects = events.map(event => Effect { event, before: named_state(@floor, event) })
   for at, event in events {
     invariant @log == old @log + events[..at] and @floor.follows(@log)
-    invariant changes_only(old @floor, @floor, events[..at]) and has_same_heads(old @jams, @jams)
+    invariant changes_only(old @floor, @floor, events[..at])
+    invariant effects.size == events.size and every i, effect in effects {
+      effect.event == events[i] and effect.before == named_state(old @floor, events[i])
+    }
 
-    invariant @causes.standoffs == old @causes.standoffs
     invariant every robot: Robot {
       if (old @floor).waits.get(robot) is some(before) {
         @floor.open_wait(robot, @now) == before.line or is_relieved(old @log, events[..at], robot)
       }
     }
 
-    if @floor.is_repeat(event) { @repeats.push(event.line) }
+    effects[at].repeat = repeat_of(@floor, event)
     @floor.apply(event)
     @log = proof_only(@log + [event])
-    if event.action is :rescue(_) { @note_rescue(event) }
   }
 
+  effects
+}
+
+// Looks at the faults of the moment that the floor has just been through.
+fn Replay.note_handovers(edit self, earlier_faults: Int) {
   for fault in @floor.faults[earlier_faults..] {
     if fault.flaw is :held_twice(_)
         and not @floor.is_held_against(fault.square, fault.event.robot) {
       @handovers.add(fault.event.line)
     }
   }
-
-  effective_events(@floor, events, states)
 }
 
-// The jams are still as they stood before this moment, whatever its earlier lines did to the floor.
-fn Replay.note_rescue(edit self, event: Event) {
-  jam = @jam_of.get(:robot(event.robot))
-  @causes.add_rescue(event, jam.map(id => place_in(@jams[Int(id)], @current[id].head, event)))
-  if jam is some(id) { @jams[Int(id)].count_rescue() }
+// The jams are still as they stood before this moment, whatever its lines did to the floor.
+fn Replay.note_rescues(edit self, events: [Event]) {
+  claim has_same_heads(old @jams, @jams) and @causes.standoffs == old @causes.standoffs
+
+  for event in events {
+    if event.action is not :rescue(_) { continue }
+    jam = @jam_of.get(:robot(event.robot))
+    @causes.add_rescue(event, jam.map(id => place_in(@jams[Int(id)], @current[id].head, event)))
+    if jam is some(id) { @jams[Int(id)].count_rescue() }
+  }
 }
 
 // Moves the jams that these events could have changed into `touched`, and returns the robots that
@@ -550,13 +539,10 @@ pub fn Replay.finish(take self) -> Findings {
   }
 }
 
-pub fn ignore_moment(_replay: Replay, _events: [Event], _changes: [Change]) {}
+pub fn ignore_moment(_replay: Replay, _step: Step) {}
 
-// Replays all the events, and shows `watch` the replay, the events and the changes of each moment.
-pub fn replay_all<E>(
-  events: [Event],
-  watch: fn(Replay, [Event], [Change]) fails E = ignore_moment,
-) -> Findings {
+// Replays all the events, and shows `watch` the replay after each moment, and what that moment did.
+pub fn replay_all<E>(events: [Event], watch: fn(Replay, Step) fails E = ignore_moment) -> Findings {
   // The jams' waiting adds up to all the waiting that there was, and so do the squares' and
   // the causes'.
   claim if succeeds { result.ledger.by_jam.values().sum() == result.ledger.total }
@@ -588,8 +574,8 @@ pub fn replay_all<E>(
     invariant replay.is_sound() and replay.log == runs[..at].flat_map(run => run)
     invariant at == 0 or replay.now == runs[at - 1][0].time
 
-    changes = replay.step(moment)
-    watch(replay, moment, changes)
+    step = replay.step(moment)
+    watch(replay, step)
   }
 
   replay.finish()
