@@ -23,31 +23,39 @@ pub fn repeat_of(floor: Floor, event: Event) -> Repeat? {
   }
 }
 
-// The part of the floor that an event names: its robot's wait, and its square's holder.
-pub data NamedState { wait: Wait?, holder: Robot? }
-
-pub fn named_state(floor: Floor, event: Event) -> NamedState {
-  holder = if event.action.square() is some(square) { floor.holder(square) } else { none }
-  NamedState { wait: floor.waits.get(event.robot), holder }
-}
+// The holder of the square that the event names.
+fn named_holder(floor: Floor, event: Event) -> Robot? { floor.holder(try event.action.square()) }
 
 pub data Effect {
   event: Event,
-  before: NamedState,  // before any line of the moment
+  wait_before: Wait?,     // that of the event's robot, before any line of the moment
+  holder_before: Robot?,  // that of the event's square, likewise
   repeat: Repeat? = none,
+}
+
+pub fn Effect.new(floor: Floor, event: Event) -> Effect {
+  Effect {
+    event,
+    wait_before: floor.waits.get(event.robot),
+    holder_before: named_holder(floor, event),
+  }
 }
 
 // Takes the floor after the moment. A rescue always may, since it frees squares that it doesn't
 // name.
 fn Effect.may_change_jams(self, floor: Floor) -> Bool {
-  @event.action is :rescue(_) or named_state(floor, @event) != @before
+  @event.action is :rescue(_)
+    or floor.waits.get(@event.robot) != @wait_before
+    or named_holder(floor, @event) != @holder_before
 }
 
 // Leaves out the events whose robot and square end the moment as they began it, so that a retry
 // costs the same in a jam of any size.
 pub fn effective_events(floor: Floor, effects: [Effect]) -> List<Event> {
   claim every effect in effects {
-    if effect.event.action is :rescue(_) or named_state(floor, effect.event) != effect.before {
+    if effect.event.action is :rescue(_)
+        or floor.waits.get(effect.event.robot) != effect.wait_before
+        or named_holder(floor, effect.event) != effect.holder_before {
       result.has(effect.event)
     }
   }

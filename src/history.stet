@@ -8,7 +8,7 @@ import ./groups { Group, is_jam }
 import ./jams { Jam }
 import ./ledger { JamId, Ledger }
 import ./narration { Scene }
-import ./replay { Findings, Replay, replay_all }
+import ./replay { Findings, replay_all }
 import ./wording { Wording, amount, jam_number, series, span }
 
 pub data NoSuchJam { number: Int }
@@ -97,11 +97,39 @@ fn Story.finish(self, jam: Jam, ledger: Ledger, words: Wording) -> Text {
   text + @maps
 }
 
-// Whether the event's robot or square is now in one of these jams.
-fn names_any(replay: Replay, event: Event, jams: Set<JamId>) -> Bool {
-  if replay.jam_with(:robot(event.robot)) is some(jam) and jams.has(jam) { return true }
-  square = event.action.square() else return false
-  replay.jam_with(:square(square)) is some(jam) and jams.has(jam)
+// The histories of the chosen jams, as far as the replay has got.
+type Teller {
+  findings: read Findings,
+  words: read Wording,
+  chosen: [JamId],
+  stories: Map<JamId, Story> = Map(),  // those that have begun, and haven't been written
+  written: Int = 0,                    // how many of `chosen` have been
+}
+
+fn Teller.add_scene(edit self, scene: Scene) {
+  proved require scene.replay.is_sound()
+  proved require every change in scene.step.changes {
+    if change.after is some(group) { is_jam(scene.replay.floor, group) }
+  }
+
+  replay = scene.replay
+  for jam in scene.jams() {
+    after = replay.current.get(jam)
+    edit story = @stories.get_or_insert_by(jam, () => Story {})
+    story.add_rows(scene.narrate(jam), after, replay.now, @words)
+    group = after else continue
+    story.add_map(@findings.jams[Int(jam)], group, replay.now, replay.floor, @words)
+  }
+}
+
+// A jam that's over still has to wait for those before it.
+fn Teller.write_finished<E>(edit self, now: Moment, write: fn(Str) fails E) {
+  while @chosen.get(@written) is some(id) and @findings.jams[Int(id)].end <= now {
+    story = @stories.swap_remove(id) else panic("a jam begins before it ends")
+    if @written > 0 { write("\n\n") }
+    write(story.finish(@findings.jams[Int(id)], @findings.ledger, @words))
+    @written += 1
+  }
 }
 
 // Passes `write` the history of each chosen jam, in order. Each goes out as soon as it can, so that
@@ -114,31 +142,9 @@ pub fn tell<E>(
   write: fn(Str) fails E,
 ) {
   is_chosen = Set.of(chosen)
-  var stories = Map<JamId, Story>(), written = 0
+  var teller = Teller { findings, words, chosen }
   _ = replay_all(events, (replay, step) => {
-    now = replay.now
-    if step.changes.any(change => is_chosen.has(change.jam))
-        or step.effects.any(effect => names_any(replay, effect.event, is_chosen)) {
-      scene = Scene(replay, step, words)
-      for change in step.changes {
-        if not is_chosen.has(change.jam) { continue }
-        edit story = stories.get_or_insert_by(change.jam, () => Story {})
-        story.add_rows(scene.narrate(change), change.after, now, words)
-        group = change.after else continue
-        story.add_map(findings.jams[Int(change.jam)], group, now, replay.floor, words)
-      }
-
-      for jam, _ in scene.unchanged {
-        if not is_chosen.has(jam) { continue }
-        stories[jam].add_rows(scene.narrate_unchanged(jam), replay.current.get(jam), now, words)
-      }
-    }
-
-    while chosen.get(written) is some(id) and findings.jams[Int(id)].end <= now {
-      story = stories.swap_remove(id) else panic("a jam begins before it ends")
-      if written > 0 { write("\n\n") }
-      write(story.finish(findings.jams[Int(id)], findings.ledger, words))
-      written += 1
-    }
+    teller.add_scene(Scene(replay, step, words, jam => is_chosen.has(jam)))
+    teller.write_finished(replay.now, write)
   })
 }

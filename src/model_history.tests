@@ -30,12 +30,12 @@ test "no change to a jam's head or members goes untold" (seed: u32, is_faulty: B
   events = random_log(seed, is_faulty)
   words = wording_for(events)
   _ = replay_all(events, (replay, step) => {
-    scene = Scene(replay, step, words)
+    scene = Scene(replay, step, words, _ => true)
     for change in step.changes {
       is_same = change.before?.head == change.after?.head
         and change.arrivals.is_empty()
         and change.departures.is_empty()
-      expect is_same or not scene.narrate(change).is_empty()
+      expect is_same or not scene.narrate(change.jam).is_empty()
     }
   })
 }
@@ -55,9 +55,8 @@ test "a request that's still waiting is told just if it's no repeat" (seed: u32,
       world.apply(event)
     }
 
-    scene = Scene(replay, step, words)
-    of_unchanged = scene.unchanged.keys().flat_map(jam => scene.narrate_unchanged(jam))
-    told = (step.changes.flat_map(change => scene.narrate(change)) + of_unchanged).join("\n")
+    scene = Scene(replay, step, words, _ => true)
+    told = scene.jams().flat_map(jam => scene.narrate(jam)).join("\n")
     for event in moment {
       :request(place) = event.action else continue
       is_news = world.wanted(event.robot) == place and not repeats.has(event.line)

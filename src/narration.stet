@@ -7,86 +7,100 @@ import ./ledger { JamId }
 import ./replay { Replay, Step }
 import ./wording { Wording, jam_number, series }
 
-// One moment of the replay. The floor is as it stands after all of the moment's events.
+// One moment of the replay, as it bears on some chosen jams. The replay is as it stands after all
+// of the moment's events.
 pub type Scene {
-  pub readonly floor: read Floor,
-  events: Map<Link, List<Event>>,
-  new_jams: Set<JamId>,
-  ended_jams: Set<JamId>,
-
-  // The jams that are in no change, each with those of its links that the events name.
-  pub readonly unchanged: Map<JamId, Set<Link>>,
+  pub readonly replay: read Replay,
+  pub readonly step: read Step,
   words: read Wording,
+
+  // The chosen jams that the moment touched, each with the events that name its robots or squares.
+  events: Map<JamId, List<Event>> = Map(),
+
+  // Where links were before the moment, for those of the chosen jams that changed.
+  former_jams: Map<Link, JamId> = Map(),
 }
 
-pub fn Scene.new(replay: Replay, step: Step, words: Wording) -> Scene {
-  claim identical(result.floor, replay.floor)
+// This only goes through the links of jams that changed. So a line that leaves its jam as it was is
+// as quick to tell in a jam of any size. It's inline because it runs for every moment, and most
+// moments touch no chosen jam.
+pub inline fn Scene.new(
+  replay: Replay,
+  step: Step,
+  words: Wording,
+  is_chosen: fn(JamId) -> Bool,
+) -> Scene {
+  claim identical(result.replay, replay) and identical(result.step, step)
 
-  // Robots that retry every second would bury the story.
-  news = step.effects.filter(effect => effect.repeat is none).map(effect => effect.event)
-  var by_link = news.group_by(event => Link.robot(event.robot))
-  for event in news {
-    by_link.get_or_insert(:square(event.action.square() else continue), []).push(event)
+  var scene = Scene { replay, step, words }
+  for change in step.changes {
+    if not is_chosen(change.jam) { continue }
+    scene.events[change.jam] = []
+    group = change.before else continue
+    for link in group.links() { scene.former_jams[link] = change.jam }
   }
 
-  changes = step.changes
-  new_jams = Set.of(changes.filter(change => change.before is none).map(change => change.jam))
-  ended_jams = Set.of(changes.filter(change => change.after is none).map(change => change.jam))
-
-  var unchanged = Map<JamId, Set<Link>>()
-  for link, _ in by_link {
-    unchanged.get_or_insert(replay.jam_with(link) else continue, Set()).add(link)
+  for effect in step.effects {
+    // Robots that retry every second would bury the story.
+    if effect.repeat is not none { continue }
+    event = effect.event
+    scene.add_by_link(event, :robot(event.robot), is_chosen)
+    if event.action.square() is some(square) {
+      scene.add_by_link(event, :square(square), is_chosen)
+    }
   }
 
-  for change in changes { unchanged.swap_remove(change.jam) }
-
-  Scene { floor: replay.floor, events: by_link, new_jams, ended_jams, unchanged, words }
+  scene
 }
 
-// There are no sentences if nothing that matters to the jam has happened.
-pub fn Scene.narrate(self, change: Change) -> List<Text> {
-  proved require if change.after is some(group) { is_jam(@floor, group) }
+// Gives the event to the jam that the link was in before the moment, and the one that it's in
+// after.
+inline fn Scene.add_by_link(edit self, event: Event, link: Link, is_chosen: fn(JamId) -> Bool) {
+  if @former_jams.get(link) is some(jam) { @add_to_jam(event, jam) }
+  if @replay.jam_with(link) is some(jam) and is_chosen(jam) { @add_to_jam(event, jam) }
+}
 
-  before = Set.of(change.before.map(group => group.links()) else [])
-  after = Set.of(change.after.map(group => group.links()) else [])
+fn Scene.add_to_jam(edit self, event: Event, jam: JamId) {
+  edit events = @events.get_or_insert(jam, [])
+  if events.last() != event { events.push(event) }
+}
+
+// The chosen jams that changed, or whose robots or squares were named by a line that's no repeat.
+pub fn Scene.jams(self) -> List<JamId> { @events.keys() }
+
+fn Scene.is_in(self, jam: JamId, link: Link) -> Bool { @replay.jam_with(link) == jam }
+
+fn Scene.was_in(self, jam: JamId, link: Link) -> Bool {
+  if @step.change_to(jam) is none { @is_in(jam, link) } else { @former_jams.get(link) == jam }
+}
+
+// Takes one of the scene's jams. There are no sentences if nothing that matters to it has happened.
+pub fn Scene.narrate(self, jam: JamId) -> List<Text> {
+  proved require every change in @step.changes {
+    if change.after is some(group) { is_jam(@replay.floor, group) }
+  }
+
+  change = @step.change_to(jam) else return @events_told(jam, Set())
   finished = Set.of(change.departures.filter_map(move => {
     if move.other is none { move.robot } else { none }
   }))
 
-  @events_told(before, after, finished) + @moves_told(change) + @standoffs_told(change)
+  @events_told(jam, finished) + @moves_told(change) + @standoffs_told(change)
 }
 
-// This only looks at the links that the events name, so it's as quick for a jam of any size.
-pub fn Scene.narrate_unchanged(self, jam: JamId) -> List<Text> {
-  @events_told(@unchanged[jam], @unchanged[jam], Set())
-}
-
-// The events that name any of the jam's robots or squares, in the order that they happened.
-fn Scene.events_near(self, links: Set<Link>) -> List<Event> {
-  var near = List<Event>()
-  for link in links { near.extend(@events.get(link) else continue) }
-  near.sort_by(event => event.order())
-  near.dedup()
-  near
-}
-
-// Takes the jam's links before and after the moment, and its robots whose waits ended.
-fn Scene.events_told(
-  self,
-  before: Set<Link>,
-  after: Set<Link>,
-  finished: Set<Robot>,
-) -> List<Text> {
+// `finished` has the jam's robots whose waits ended.
+fn Scene.events_told(self, jam: JamId, finished: Set<Robot>) -> List<Text> {
   var sentences = List<Text>(), explained = Set<Robot>()
-  for event in @events_near(after.union(before)) {
+  for event in @events[jam] {
     name = @words.robot(event.robot)
-    was_in_jam = before.has(:robot(event.robot))
-    names_wanted_square = event.action.square() is some(square) and before.has(:square(square))
+    was_in_jam = @was_in(jam, :robot(event.robot))
+    names_wanted_square = event.action.square() is some(square) and @was_in(jam, :square(square))
     sentence = match event.action {
       :request(square)
-        if @floor.wanted(event.robot) == square
-          and (after.has(:robot(event.robot)) or (was_in_jam and not finished.has(event.robot))) =>
-            describe_wait(@floor, event.robot, @words)
+        if @replay.floor.wanted(event.robot) == square
+          and (@is_in(jam, :robot(event.robot))
+            or (was_in_jam and not finished.has(event.robot))) =>
+              describe_wait(@replay.floor, event.robot, @words)
       :grant(square) if names_wanted_square or finished.has(event.robot) => "{name} gets {square}"
       :release(square) if names_wanted_square => "{name} releases {square}"
       :rescue(some(square)) if was_in_jam or names_wanted_square =>
@@ -128,7 +142,7 @@ fn Scene.moves_told(self, change: Change) -> List<Text> {
   for other, robots in by_other_jam(change.arrivals) {
     how: Text = if change.before is none {
       "Breaks away from jam {jam_number(other)}"
-    } else if @ended_jams.has(other) {
+    } else if @step.change_to(other) is some(theirs) and theirs.after is none {
       "Joined by jam {jam_number(other)}"
     } else {
       "Gains from jam {jam_number(other)}"
@@ -140,7 +154,7 @@ fn Scene.moves_told(self, change: Change) -> List<Text> {
   for other, robots in by_other_jam(change.departures) {
     how: Text = if change.after is none {
       "Joins jam {jam_number(other)}"
-    } else if @new_jams.has(other) {
+    } else if @step.change_to(other) is some(theirs) and theirs.before is none {
       "Jam {jam_number(other)} breaks away"
     } else {
       "Loses to jam {jam_number(other)}"
@@ -154,13 +168,13 @@ fn Scene.moves_told(self, change: Change) -> List<Text> {
 }
 
 fn Scene.standoffs_told(self, change: Change) -> List<Text> {
-  proved require if change.after is some(group) { is_jam(@floor, group) }
+  proved require if change.after is some(group) { is_jam(@replay.floor, group) }
 
   var sentences = List<Text>()
   after = change.after else return sentences
   if change.before?.head == after.head { return sentences }
   if change.before?.head is some(:standoff(_)) { sentences.push("The standoff is broken") }
-  if after.head is :standoff(_) { sentences.push(describe_head(@floor, after, @words)) }
+  if after.head is :standoff(_) { sentences.push(describe_head(@replay.floor, after, @words)) }
   sentences
 }
 

@@ -7,9 +7,8 @@ fn last_told(script: Str) -> List<List<Text>> {
   words = Wording(evidence)
   var told = List<List<Text>>()
   _ = replay_all(evidence.events, (replay, step) => {
-    scene = Scene(replay, step, words)
-    told = step.changes.map(change => scene.narrate(change))
-      + scene.unchanged.keys().map(jam => scene.narrate_unchanged(jam))
+    scene = Scene(replay, step, words, _ => true)
+    told = scene.jams().map(jam => scene.narrate(jam))
   })
 
   told

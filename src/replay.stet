@@ -4,7 +4,7 @@ part proofs/past, proofs/replay, proofs/waiting
 
 import ./causes { Causes, Standoff, cause_of, is_cause_of, place_in }
 import ./changes { Change, are_numbered, compare, hands_on }
-import ./effects { Effect, effective_events, named_state, repeat_of }
+import ./effects { Effect, effective_events, repeat_of }
 import ./events { Event, Robot, Square }
 import ./floor { Fault, Floor, Wait, has_every_double_hold }
 import ./groups {
@@ -34,6 +34,12 @@ pub type Replay {
 // What one moment did: an effect for each of its lines, and a change for each jam that was grouped
 // again. The effects are in the order of the events, and the changes in the order of their jams.
 pub data Step { effects: List<Effect>, changes: List<Change> }
+
+// A jam that wasn't grouped again has no change, and is as it was before the moment.
+pub fn Step.change_to(self, jam: JamId) -> read Change? {
+  change = try @changes.get(@changes.partition_point(change => Int(change.jam) < Int(jam)))
+  if change.jam == jam { change } else { none }
+}
 
 // What a whole log comes to. The ledger has no open tabs. `handovers` has the lines of the double
 // holds that every other robot ended at the same moment, which may only be lines out of order.
@@ -223,12 +229,12 @@ fn Replay.move_floor(edit self, events: [Event]) -> List<Effect> {
     }
   }
 
-  var effects = events.map(event => Effect { event, before: named_state(@floor, event) })
+  var effects = events.map(event => Effect(@floor, event))
   for at, event in events {
     invariant @log == old @log + events[..at] and @floor.follows(@log)
     invariant changes_only(old @floor, @floor, events[..at])
     invariant effects.size == events.size and every i, effect in effects {
-      effect.event == events[i] and effect.before == named_state(old @floor, events[i])
+      effect == Effect { ..Effect(old @floor, events[i]), repeat: effect.repeat }
     }
 
     invariant every robot: Robot {
