@@ -1,7 +1,7 @@
 // What caused the waiting. It goes by stretches, in each of which one jam has one head.
 import ./events { Event, Robot, Square }
 import ./groups { Circle, Head }
-import ./jams { Jam, Spell }
+import ./jams { Jam, Stretch }
 import ./ledger { Cause, JamId }
 
 // Whether the cause is the head that the jam has had since that time.
@@ -34,7 +34,7 @@ pub data Standoff {
 }
 
 // How many stretches a robot was the stalled head of, and the longest of them, with its jam.
-pub data Stalls { count: Int, jam: JamId, longest: Spell }
+pub data Stalls { count: Int, jam: JamId, longest: Stretch }
 
 pub type Role = in_circle | stalled | in_line
 
@@ -65,29 +65,29 @@ pub type Causes {
 pub fn Causes.new() -> Causes { Causes {} }
 
 // Stretches come in the order that they end, and those that outlast the log come last.
-pub fn Causes.add_stretch(edit self, jam: JamId, spell: Spell, is_over: Bool) {
-  match spell.head {
+pub fn Causes.add_stretch(edit self, jam: JamId, stretch: Stretch, is_over: Bool) {
+  match stretch.head {
     :standoff(circle) => {
-      end = spell.start + spell.lasted
+      end = stretch.start + stretch.lasted
       @standoffs.push(Standoff {
         jam,
         circle,
-        square: spell.square,
-        closed: spell.start,
+        square: stretch.square,
+        closed: stretch.start,
         end,
         is_over,
       })
     }
-    :stalled(robot) => @add_stall(robot, jam, spell)
+    :stalled(robot) => @add_stall(robot, jam, stretch)
     :free(_) => {}
   }
 }
 
 // The earlier of two stalls wins a tie.
-fn Causes.add_stall(edit self, robot: Robot, jam: JamId, spell: Spell) {
-  edit stalls = @stalls.get_or_insert_by(robot, () => Stalls { count: 0, jam, longest: spell })
+fn Causes.add_stall(edit self, robot: Robot, jam: JamId, stretch: Stretch) {
+  edit stalls = @stalls.get_or_insert_by(robot, () => Stalls { count: 0, jam, longest: stretch })
   stalls.count += 1
-  if spell.lasted > stalls.longest.lasted { (stalls.jam, stalls.longest) = (jam, spell) }
+  if stretch.lasted > stalls.longest.lasted { (stalls.jam, stalls.longest) = (jam, stretch) }
 }
 
 pub fn Causes.add_rescue(edit self, event: Event, place: Place?) {

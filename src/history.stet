@@ -32,7 +32,7 @@ pub fn choose(findings: Findings, numbers: [Int], min_waiting: Duration) -> List
 }
 
 fn heading(jam: Jam, ledger: Ledger, words: Wording) -> Text {
-  cause: Text = match jam.cause.head {
+  what: Text = match jam.listed_under.head {
     :standoff(circle) => "a standoff of {words.robots(circle.robots)}"
     :stalled(robot) => "a line behind {words.robot(robot)}"
     :free(_) => "a wait for a free square"
@@ -40,7 +40,7 @@ fn heading(jam: Jam, ledger: Ledger, words: Wording) -> Text {
 
   period = "{words.time(jam.start)} to {words.time(jam.end)} ({span(jam.lasted())})"
   size = "up to {jam.peak.with_noun("robot")}, {amount(ledger.charged_to(jam.id))} of waiting"
-  "Jam {jam_number(jam.id)}: {cause} at {jam.cause.square}\n{period}, {size}, {jam.outcome()}\n"
+  "Jam {jam_number(jam.id)}: {what} at {jam.listed_under.square}\n{period}, {size}, {jam.outcome()}\n"
 }
 
 fn head_cell(group: Group, words: Wording) -> Text {
@@ -74,8 +74,8 @@ fn Story.add_rows(edit self, sentences: [Text], after: read Group?, time: Moment
 fn occasions(jam: Jam, time: Moment) -> List<Text> {
   var names = List<Text>()
   if time == jam.start { names.push("as it formed") }
-  if time == jam.cause.start and time != jam.start {
-    is_standoff = jam.cause.head is :standoff(_)
+  if time == jam.listed_under.start and time != jam.start {
+    is_standoff = jam.listed_under.head is :standoff(_)
     names.push(if is_standoff { "as its circle closed" } else { "as its longest hold-up began" })
   }
 

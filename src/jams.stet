@@ -8,8 +8,10 @@ import ./wording { jam_number }
 
 pub type Ending = released | joined(JamId) | unfinished
 
-// A stretch of time for which a jam had one head. `square` is a bottleneck at that head.
-pub data Spell { head: Head, square: Square, start: Moment, lasted: Duration }
+// An unbroken time for which a jam had one head. `square` is a bottleneck at that head.
+pub data Stretch { head: Head, square: Square, start: Moment, lasted: Duration }
+
+pub fn Stretch.end(self) -> Moment { @start + @lasted }
 
 pub type Jam {
   pub readonly id: JamId,
@@ -17,10 +19,10 @@ pub type Jam {
   pub readonly end: Moment,
   pub readonly ending: Ending = :unfinished,
   pub readonly rescues: Int = 0,
-  pub readonly peak: Int,          // the most robots that waited at once
-  pub readonly peak_time: Moment,  // when that was first reached
-  pub readonly cause: Spell,
-  pub readonly head_since: Moment,
+  pub readonly peak: Int,              // the most robots that waited at once
+  pub readonly peak_time: Moment,      // when that was first reached
+  pub readonly listed_under: Stretch,  // the one that gives its table, head and square
+  pub readonly head_since: Moment,     // when its current stretch began
 }
 
 // For each jam that's now behind a stalled robot, its waiting at each of that robot's squares since
@@ -37,7 +39,7 @@ fn worst_square(blocked: Map<Square, Waiting>) -> Square {
   worst?.key else panic("someone is behind the stalled robot")
 }
 
-fn spell_of(group: Group, blocked: Map<Square, Waiting>, start: Moment, end: Moment) -> Spell {
+fn stretch_of(group: Group, blocked: Map<Square, Waiting>, start: Moment, end: Moment) -> Stretch {
   // A standoff is never placed at a square that its circle doesn't want.
   claim if result.head is :standoff(circle) {
     any member in group.members {
@@ -46,11 +48,12 @@ fn spell_of(group: Group, blocked: Map<Square, Waiting>, start: Moment, end: Mom
   }
 
   square = if group.head is :stalled(_) { worst_square(blocked) } else { group.square() }
-  Spell { head: group.head, square, start, lasted: end - start }
+  Stretch { head: group.head, square, start, lasted: end - start }
 }
 
-// A jam is put down to its longest standoff or, if it had none, to the head that it had longest.
-fn Spell.explains_more_than(self, other: Spell) -> Bool {
+// A jam is listed under its longest standoff or, if it had none, under the head that it had
+// longest.
+fn Stretch.explains_more_than(self, other: Stretch) -> Bool {
   claim if @head is :standoff(_) and other.head is not :standoff(_) { result }
   claim if @head is not :standoff(_) and other.head is :standoff(_) { not result }
 
@@ -63,8 +66,8 @@ fn Spell.explains_more_than(self, other: Spell) -> Bool {
 }
 
 pub fn Jam.new(change: Change, time: Moment) -> Jam {
-  claim result.cause.head == change.after?.head
-    and result.cause.start == time
+  claim result.listed_under.head == change.after?.head
+    and result.listed_under.start == time
     and result.head_since == time
 
   group = change.after else panic("a new jam has robots")
@@ -75,7 +78,7 @@ pub fn Jam.new(change: Change, time: Moment) -> Jam {
     end: time,
     peak: group.members.size,
     peak_time: time,
-    cause: spell_of(group, blocked, time, time),
+    listed_under: stretch_of(group, blocked, time, time),
     head_since: time,
   }
 }
@@ -93,36 +96,42 @@ fn Jam.advance(edit self, group: Group, time: Moment, edit blockages: Blockages)
 }
 
 // Brings the jam up to `time`, at which it stops having this group's head or the log ends.
-pub fn Jam.end_spell(edit self, group: Group, time: Moment, edit blockages: Blockages) -> Spell {
+pub fn Jam.end_stretch(
+  edit self,
+  group: Group,
+  time: Moment,
+  edit blockages: Blockages,
+) -> Stretch {
   claim @head_since == time
   claim result.head == group.head
     and result.start == old @head_since
     and result.lasted == time - result.start
-  claim @cause == old @cause or (@cause.head == group.head and @cause.start == old @head_since)
+  claim @listed_under == old @listed_under
+    or (@listed_under.head == group.head and @listed_under.start == old @head_since)
 
-  // A jam that ever had a circle is put down to one.
-  claim if group.head is :standoff(_) or (old @cause).head is :standoff(_) {
-    @cause.head is :standoff(_)
+  // A jam that ever had a circle is listed under one.
+  claim if group.head is :standoff(_) or (old @listed_under).head is :standoff(_) {
+    @listed_under.head is :standoff(_)
   }
 
   @advance(group, time, edit blockages)
-  spell = spell_of(group, blockages.swap_remove(@id) else Map(), @head_since, time)
-  if spell.explains_more_than(@cause) { @cause = spell }
+  stretch = stretch_of(group, blockages.swap_remove(@id) else Map(), @head_since, time)
+  if stretch.explains_more_than(@listed_under) { @listed_under = stretch }
   @head_since = time
-  spell
+  stretch
 }
 
-// Returns the spell that the change ends, if it ends one.
-pub fn Jam.record(edit self, change: Change, time: Moment, edit blockages: Blockages) -> Spell? {
+// Returns the stretch that the change ends, if it ends one.
+pub fn Jam.record(edit self, change: Change, time: Moment, edit blockages: Blockages) -> Stretch? {
   claim @head_since
     == if change.after?.head == change.before?.head { old @head_since } else { time }
-  claim @cause == old @cause
-    or (@cause.head == change.before?.head and @cause.start == old @head_since)
+  claim @listed_under == old @listed_under
+    or (@listed_under.head == change.before?.head and @listed_under.start == old @head_since)
   claim (result is none) == (change.after?.head == change.before?.head)
-  claim if result is some(spell) {
-    spell.head == change.before?.head
-      and spell.start == old @head_since
-      and spell.lasted == time - spell.start
+  claim if result is some(stretch) {
+    stretch.head == change.before?.head
+      and stretch.start == old @head_since
+      and stretch.lasted == time - stretch.start
   }
 
   before = change.before else panic("only a new jam has no past")
@@ -136,7 +145,7 @@ pub fn Jam.record(edit self, change: Change, time: Moment, edit blockages: Block
     @ending = if main_partner(change.departures) is some(jam) { :joined(jam) } else { :released }
   }
 
-  @end_spell(before, time, edit blockages)
+  @end_stretch(before, time, edit blockages)
 }
 
 pub fn Jam.lasted(self) -> Duration { @end - @start }

@@ -23,7 +23,7 @@ test "every circle that a history prints stood at the time beside it" (seed: u32
     circles += 1
   }
 
-  expect circles >= replay_all(events).jams.count(jam => jam.cause.head is :standoff(_))
+  expect circles >= replay_all(events).jams.count(jam => jam.listed_under.head is :standoff(_))
 }
 
 test "no change to a jam's head or members goes untold" (seed: u32, is_faulty: Bool) {

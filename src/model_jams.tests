@@ -118,7 +118,7 @@ fn Record.peak(self) -> (Moment, Int) {
   sizes.first_where(size => size.1 == most) else panic("it had a size")
 }
 
-pub fn Record.cause(self) -> Stretch {
+pub fn Record.listed_under(self) -> Stretch {
   circles = @stretches.filter(stretch => stretch.front is :circle(_))
   rivals = if circles.is_empty() { @stretches } else { circles }
   longest = rivals.map(stretch => stretch.end - stretch.start).max()
@@ -194,9 +194,10 @@ fn check_jam(jam: Jam, record: Record) {
     :joined(other) => expect record.joined == Int(other)
   }
 
-  cause = record.cause()
-  expect (as_front(jam.cause.head), jam.cause.square) == (cause.front, cause.at())
-  expect (jam.cause.start, jam.cause.start + jam.cause.lasted) == (cause.start, cause.end)
+  stretch = record.listed_under()
+  expect (as_front(jam.listed_under.head), jam.listed_under.square) == (stretch.front, stretch.at())
+  expect (jam.listed_under.start, jam.listed_under.start + jam.listed_under.lasted)
+    == (stretch.start, stretch.end)
 }
 
 test "each jam's number, head, square, rescues and outcome are the model's" (
@@ -258,11 +259,11 @@ test "the report has each jam once, in the model's table and with its figures" (
 
   var expected = List<Text>()
   for position, jam in records_of(events) {
-    (title, head) = jam.cause().front.listing()
+    (title, head) = jam.listed_under().front.listing()
     period = "{words.time(jam.start())} {span(jam.end() - jam.start())}"
     size = "{jam.peak().1} {amount(jam.waiting.micros())}"
     expected.push(
-      "{title}: {position + 1} {period} {size} {jam.cause().at()} {head} {jam.outcome()}"
+      "{title}: {position + 1} {period} {size} {jam.listed_under().at()} {head} {jam.outcome()}"
     )
   }
 
@@ -277,7 +278,7 @@ test "each history is headed with the model's jam" (seed: u32, is_faulty: Bool) 
 
   var expected = List<Text>()
   for position, jam in records_of(events) {
-    cause: Text = match jam.cause().front {
+    what: Text = match jam.listed_under().front {
       :circle(robots) => "a standoff of {series(names(robots))}"
       :behind(robot) => "a line behind {Int(robot)}"
       :free(_) => "a wait for a free square"
@@ -286,7 +287,7 @@ test "each history is headed with the model's jam" (seed: u32, is_faulty: Bool) 
     lasted = span(jam.end() - jam.start())
     period = "{words.time(jam.start())} to {words.time(jam.end())} ({lasted})"
     size = "up to {jam.peak().1.with_noun("robot")}, {amount(jam.waiting.micros())} of waiting"
-    title = "Jam {position + 1}: {cause} at {jam.cause().at()}"
+    title = "Jam {position + 1}: {what} at {jam.listed_under().at()}"
     expected.push("{title}\n{period}, {size}, {jam.outcome()}")
   }
 

@@ -72,7 +72,7 @@ test "every second's jams, and their waiting, are the model's" (seed: u32, is_fa
   expect findings.jams.size == by_jam.size
   for jam in findings.jams {
     expect jam.peak == peaks[jam.id]
-    expect (jam.cause.head is :standoff(_)) == standoffs.has(jam.id)
+    expect (jam.listed_under.head is :standoff(_)) == standoffs.has(jam.id)
   }
 }
 
@@ -86,12 +86,12 @@ test "a standoff is listed at a square that its circle wanted" (seed: u32, is_fa
   })
 
   for jam in findings.jams {
-    :standoff(circle) = jam.cause.head else continue
-    end = jam.cause.start + jam.cause.lasted
+    :standoff(circle) = jam.listed_under.head else continue
+    end = jam.listed_under.start + jam.listed_under.lasted
     outlasts_log =
-      jam.ending is :unfinished and end == jam.end and last_heads[jam.id] == jam.cause.head
+      jam.ending is :unfinished and end == jam.end and last_heads[jam.id] == jam.listed_under.head
     world = world_at(events, if outlasts_log { end } else { end - 1us })
-    expect circle.robots.any(robot => world.wanted(robot) == jam.cause.square)
+    expect circle.robots.any(robot => world.wanted(robot) == jam.listed_under.square)
   }
 }
 

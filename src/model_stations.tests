@@ -22,7 +22,8 @@ fn stations_of(bits: u8) -> List<Square> {
 }
 
 fn is_line_at(jam: Record, stations: [Square]) -> Bool {
-  stations.has(jam.cause().at()) and not jam.stretches.any(stretch => stretch.front is :circle(_))
+  stations.has(jam.listed_under().at())
+    and not jam.stretches.any(stretch => stretch.front is :circle(_))
 }
 
 fn micros_in(jams: [Record]) -> Int { jams.sum(jam => jam.waiting.micros()) }

@@ -45,7 +45,7 @@ pub fn wording_for(events: [Event]) -> Wording {
 test "the random logs have standoffs, joins and splits in them" {
   logs = List.filled_by(20, seed => random_log(u32(seed), false))
   jams = logs.flat_map(events => replay_all(events).jams)
-  expect jams.count(jam => jam.cause.head is :standoff(_)) > 20
+  expect jams.count(jam => jam.listed_under.head is :standoff(_)) > 20
   expect jams.count(jam => jam.ending is :joined(_)) > 20
 
   var splits = 0

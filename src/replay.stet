@@ -446,8 +446,8 @@ fn Replay.record(edit self, change: Change) {
 
   if change.before is none {
     @jams.push(Jam.new(change, @now))
-  } else if @jams[Int(change.jam)].record(change, @now, edit @blockages) is some(spell) {
-    @causes.add_stretch(change.jam, spell, is_over: true)
+  } else if @jams[Int(change.jam)].record(change, @now, edit @blockages) is some(stretch) {
+    @causes.add_stretch(change.jam, stretch, is_over: true)
   }
 
   group = change.after else return
@@ -499,7 +499,10 @@ pub fn Replay.finish(take self) -> Findings {
     result.ledger.put_down_to(cause) == (old self).ledger.owed_for(cause)
   }
 
-  claim every jam in result.jams { was_true((old self).log, jam.cause.head, jam.cause.start) }
+  claim every jam in result.jams {
+    was_true((old self).log, jam.listed_under.head, jam.listed_under.start)
+  }
+
   claim every standoff in result.causes.standoffs { stood_whole((old self).log, standoff) }
 
   for jam, group in @current {
@@ -507,7 +510,7 @@ pub fn Replay.finish(take self) -> Findings {
     invariant @ledger.owes_the_same((old self).ledger)
     invariant @jams.size == (old self).jams.size
     invariant every each_jam in @jams {
-      has_stood(@log, @now, each_jam.cause.head, each_jam.cause.start)
+      has_stood(@log, @now, each_jam.listed_under.head, each_jam.listed_under.start)
     }
 
     invariant every i in 0..@jams.size { not _rest.has(JamId(i)) or @jams[i] == (old self).jams[i] }
@@ -519,8 +522,8 @@ pub fn Replay.finish(take self) -> Findings {
     }
 
     proof head_is_true_now(self, group.head)
-    spell = @jams[Int(jam)].end_spell(group, @now, edit @blockages)
-    @causes.add_stretch(jam, spell, is_over: false)
+    stretch = @jams[Int(jam)].end_stretch(group, @now, edit @blockages)
+    @causes.add_stretch(jam, stretch, is_over: false)
     spec tabs = @ledger.tabs
     for at, member in group.members {
       invariant every robot: Robot {
@@ -566,7 +569,9 @@ pub fn replay_all<E>(events: [Event], watch: fn(Replay, Step) fails E = ignore_m
 
   // All the waits in a standoff's circle existed together, at the time when it's said to begin.
   claim if succeeds {
-    every jam in result.jams { was_true(events, jam.cause.head, jam.cause.start) }
+    every jam in result.jams {
+      was_true(events, jam.listed_under.head, jam.listed_under.start)
+    }
   }
 
   // Each circle in the list of standoffs stood whole for all of the time that's given for it.

@@ -14,7 +14,7 @@ table Kind | title: Str                     | head_column: Str {
 }
 
 fn kind_of(jam: Jam) -> Kind {
-  match jam.cause.head {
+  match jam.listed_under.head {
     :standoff(_) => :standoff
     :stalled(_) => :line
     :free(_) => :free
@@ -26,16 +26,20 @@ type Section = by_head(Kind) | at_stations
 
 fn section_of(jam: Jam, stations: Set<Square>) -> Section {
   // A standoff is never passed off as a line, even at a station.
-  claim (result == :by_head(:standoff)) == (jam.cause.head is :standoff(_))
+  claim (result == :by_head(:standoff)) == (jam.listed_under.head is :standoff(_))
 
   // Any other jam at a station is a line there, and the rest go by their heads.
-  spec is_at_station = stations.has(jam.cause.square)
-  claim (result == :at_stations) == (is_at_station and jam.cause.head is not :standoff(_))
-  claim (result == :by_head(:line)) == (not is_at_station and jam.cause.head is :stalled(_))
-  claim (result == :by_head(:free)) == (not is_at_station and jam.cause.head is :free(_))
+  spec is_at_station = stations.has(jam.listed_under.square)
+  claim (result == :at_stations) == (is_at_station and jam.listed_under.head is not :standoff(_))
+  claim (result == :by_head(:line)) == (not is_at_station and jam.listed_under.head is :stalled(_))
+  claim (result == :by_head(:free)) == (not is_at_station and jam.listed_under.head is :free(_))
 
   kind = kind_of(jam)
-  if kind != :standoff and stations.has(jam.cause.square) { :at_stations } else { :by_head(kind) }
+  if kind != :standoff and stations.has(jam.listed_under.square) {
+    :at_stations
+  } else {
+    :by_head(kind)
+  }
 }
 
 fn jams_in(section: Section, findings: Findings, stations: Set<Square>) -> List<(Waiting, JamId)> {
@@ -95,8 +99,8 @@ fn jam_row(jam: Jam, ledger: Ledger, words: Wording) -> List<Text> {
     span(jam.lasted()),
     "{jam.peak}",
     amount(ledger.charged_to(jam.id)),
-    "{jam.cause.square}",
-    head_cell(jam.cause.head, words),
+    "{jam.listed_under.square}",
+    head_cell(jam.listed_under.head, words),
     jam.outcome(),
   ]
 }
@@ -142,7 +146,7 @@ fn station_row(station: Square, lines: [(Waiting, JamId)], jams: [Jam]) -> List<
 fn station_table(findings: Findings, stations: Set<Square>, top: Int) -> Text {
   lines = jams_in(:at_stations, findings, stations)
   if lines.is_empty() { return "" }
-  by_station = lines.group_by(((_, id)) => findings.jams[Int(id)].cause.square)
+  by_station = lines.group_by(((_, id)) => findings.jams[Int(id)].listed_under.square)
   var ranked = by_station.map((station, its_lines) => (station, waiting_in(its_lines)))
   ranked.sort_by(((station, waiting)) => (-waiting, station.x, station.y))
 

@@ -34,10 +34,13 @@ spec fn has_stood_whole(log: [Event], now: Moment, standoff: Standoff) -> Bool {
     and (standoff.is_over or has_stood(log, now, head, standoff.end))
 }
 
-// Whether each jam's cause, and each current jam's head, were true when they're said to begin, and
-// each current head and past standoff for as long as it's said to have lasted.
+// Whether the head that each jam is listed under, and each current jam's head, were true when
+// they're said to begin, and each current head and past standoff for as long as it's said to have
+// lasted.
 spec fn Replay.has_true_past(self) -> Bool {
-  (every jam in @jams { has_stood(@log, @now, jam.cause.head, jam.cause.start) })
+  (every jam in @jams {
+    has_stood(@log, @now, jam.listed_under.head, jam.listed_under.start)
+  })
     and (every standoff in @causes.standoffs { has_stood_whole(@log, @now, standoff) })
     and every jam: JamId {
       if @current.get(jam) is some(group) { @has_had(jam, group) }
@@ -53,7 +56,7 @@ spec fn Replay.is_true_change(self, change: Change) -> Bool {
 
 spec fn has_same_heads(before: [Jam], after: [Jam]) -> Bool {
   before.size == after.size and every i in 0..before.size {
-    after[i].cause == before[i].cause and after[i].head_since == before[i].head_since
+    after[i].listed_under == before[i].listed_under and after[i].head_since == before[i].head_since
   }
 }
 
