@@ -1,5 +1,5 @@
 // What caused the waiting. It goes by stretches, in each of which one jam has one head.
-import ./events { Event, Robot, Square }
+import ./events { Event, Robot }
 import ./groups { Circle, Head }
 import ./jams { Jam, Stretch }
 import ./ledger { Cause, JamId }
@@ -7,7 +7,7 @@ import ./ledger { Cause, JamId }
 // Whether the cause is the head that the jam has had since that time.
 pub spec fn is_cause_of(cause: Cause, jam: JamId, head: Head, since: Moment) -> Bool {
   match cause {
-    :circle(of_jam, closed) => head is :standoff(_) and of_jam == jam and closed == since
+    :circle(of_jam, start) => head is :standoff(_) and of_jam == jam and start == since
     :stalled(robot) => head == :stalled(robot)
     :free => head is :free(_)
   }
@@ -23,14 +23,19 @@ pub fn cause_of(jam: JamId, head: Head, since: Moment) -> Cause {
   }
 }
 
-// A stretch with a circle at its head. If it isn't over, `end` is the log's last time.
-pub data Standoff {
-  jam: JamId,
-  circle: Circle,
-  square: Square,
-  closed: Moment,
-  end: Moment,
-  is_over: Bool,
+// A stretch with a circle at its head. If it isn't over, it ends at the log's last time.
+pub type Standoff {
+  pub readonly jam: JamId,
+  pub readonly stretch: Stretch,
+  pub readonly is_over: Bool,
+}
+  claim @stretch.head is :standoff(_)
+
+pub fn Standoff.circle(self) -> read Circle {
+  claim @stretch.head == :standoff(result)
+
+  :standoff(circle) = @stretch.head else panic("a standoff has a circle")
+  circle
 }
 
 // How many stretches a robot was the stalled head of, and the longest of them, with its jam.
@@ -67,17 +72,7 @@ pub fn Causes.new() -> Causes { Causes {} }
 // Stretches come in the order that they end, and those that outlast the log come last.
 pub fn Causes.add_stretch(edit self, jam: JamId, stretch: Stretch, is_over: Bool) {
   match stretch.head {
-    :standoff(circle) => {
-      end = stretch.start + stretch.lasted
-      @standoffs.push(Standoff {
-        jam,
-        circle,
-        square: stretch.square,
-        closed: stretch.start,
-        end,
-        is_over,
-      })
-    }
+    :standoff(_) => @standoffs.push(Standoff { jam, stretch, is_over })
     :stalled(robot) => @add_stall(robot, jam, stretch)
     :free(_) => {}
   }
@@ -104,7 +99,7 @@ pub fn Causes.rescued_robots(self) -> List<Robot?> {
   }
 
   @standoffs.map(standoff => if standoff.is_over {
-    first.get((standoff.jam, standoff.end))
+    first.get((standoff.jam, standoff.stretch.end()))
   } else {
     none
   })
@@ -113,10 +108,12 @@ pub fn Causes.rescued_robots(self) -> List<Robot?> {
 // For each standoff, the time from its end until a robot of its circle is next in one. A robot is
 // in one circle at a time, so its next circle is the next in the list that has it.
 pub fn Causes.times_until_again(self) -> List<Duration?> {
-  var gaps = List<Duration?>(), next_closed = Map<Robot, Moment>()
+  var gaps = List<Duration?>(), next_start = Map<Robot, Moment>()
   for standoff in reverse @standoffs {
-    next = standoff.circle.robots.filter_map(robot => next_closed.put(robot, standoff.closed)).min()
-    gaps.push(next.map(closed => closed - standoff.end))
+    next = standoff.circle().robots
+      .filter_map(robot => next_start.put(robot, standoff.stretch.start))
+      .min()
+    gaps.push(next.map(start => start - standoff.stretch.end()))
   }
 
   gaps.reversed()

@@ -70,13 +70,14 @@ fn ended_cell(standoff: Standoff, rescued: Robot?, words: Wording) -> Text {
 
 fn standoff_table(findings: Findings, top: Int, words: Wording) -> Text {
   standoffs = findings.causes.standoffs
-  waiting =
-    standoffs.map(standoff => findings.ledger.put_down_to(:circle(standoff.jam, standoff.closed)))
+  waiting = standoffs.map(
+    standoff => findings.ledger.put_down_to(:circle(standoff.jam, standoff.stretch.start))
+  )
   rescued = findings.causes.rescued_robots()
   again = findings.causes.times_until_again()
 
   var ranked = List.filled_by(standoffs.size, at => at)
-  ranked.sort_by(at => (-waiting[at], standoffs[at].closed, Int(standoffs[at].jam)))
+  ranked.sort_by(at => (-waiting[at], standoffs[at].stretch.start, Int(standoffs[at].jam)))
   amounts = ranked.map(at => waiting[at])
 
   var rows: List<List<Text>> = [
@@ -86,11 +87,11 @@ fn standoff_table(findings: Findings, top: Int, words: Wording) -> Text {
     standoff = standoffs[at]
     rows.push([
       "{jam_number(standoff.jam)}",
-      words.time(standoff.closed),
-      span(standoff.end - standoff.closed),
+      words.time(standoff.stretch.start),
+      span(standoff.stretch.lasted),
       amount(waiting[at]),
-      "{standoff.square}",
-      circle_cell(standoff.circle, words),
+      "{standoff.stretch.square}",
+      circle_cell(standoff.circle(), words),
       ended_cell(standoff, rescued[at], words),
       again[at].map(gap => span(gap)) else "-",
     ])

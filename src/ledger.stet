@@ -9,7 +9,7 @@ pub type JamId = distinct Int
 pub type Waiting = i128
 
 // What a robot's waiting is put down to. A jam may have many circles, but only one at a time.
-pub type Cause = circle(jam: JamId, closed: Moment) | stalled(Robot) | free
+pub type Cause = circle(jam: JamId, start: Moment) | stalled(Robot) | free
 
 pub data Tab { jam: JamId, square: Square, cause: Cause, since_micros: Int }
 

@@ -196,8 +196,7 @@ fn check_jam(jam: Jam, record: Record) {
 
   stretch = record.listed_under()
   expect (as_front(jam.listed_under.head), jam.listed_under.square) == (stretch.front, stretch.at())
-  expect (jam.listed_under.start, jam.listed_under.start + jam.listed_under.lasted)
-    == (stretch.start, stretch.end)
+  expect (jam.listed_under.start, jam.listed_under.end()) == (stretch.start, stretch.end)
 }
 
 test "each jam's number, head, square, rescues and outcome are the model's" (

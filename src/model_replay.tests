@@ -87,7 +87,7 @@ test "a standoff is listed at a square that its circle wanted" (seed: u32, is_fa
 
   for jam in findings.jams {
     :standoff(circle) = jam.listed_under.head else continue
-    end = jam.listed_under.start + jam.listed_under.lasted
+    end = jam.listed_under.end()
     outlasts_log =
       jam.ending is :unfinished and end == jam.end and last_heads[jam.id] == jam.listed_under.head
     world = world_at(events, if outlasts_log { end } else { end - 1us })

@@ -97,10 +97,12 @@ pub spec fn stayed_true(log: [Event], head: Head, start: Moment, end: Moment) ->
 
 // Whether the circle was whole as it closed and until its end, and at its end too if it isn't over.
 pub spec fn stood_whole(log: [Event], standoff: Standoff) -> Bool {
-  head = Head.standoff(standoff.circle)
-  was_true(log, head, standoff.closed)
-    and stayed_true(log, head, standoff.closed, standoff.end)
-    and (standoff.is_over or was_true(log, head, standoff.end))
+  stretch = standoff.stretch
+  end = stretch.start + stretch.lasted
+  stretch.head is :standoff(_)
+    and was_true(log, stretch.head, stretch.start)
+    and stayed_true(log, stretch.head, stretch.start, end)
+    and (standoff.is_over or was_true(log, stretch.head, end))
 }
 
 // Whether each group is a true head on this floor, and exactly the robots whose waits lead to it.

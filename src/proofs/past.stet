@@ -28,10 +28,10 @@ spec fn Replay.has_had(self, jam: JamId, group: Group) -> Bool {
 }
 
 spec fn has_stood_whole(log: [Event], now: Moment, standoff: Standoff) -> Bool {
-  head = Head.standoff(standoff.circle)
-  has_stood(log, now, head, standoff.closed)
-    and has_lasted(log, now, head, standoff.closed, standoff.end)
-    and (standoff.is_over or has_stood(log, now, head, standoff.end))
+  stretch = standoff.stretch
+  has_stood(log, now, stretch.head, stretch.start)
+    and has_lasted(log, now, stretch.head, stretch.start, stretch.end())
+    and (standoff.is_over or has_stood(log, now, stretch.head, stretch.end()))
 }
 
 // Whether the head that each jam is listed under, and each current jam's head, were true when
@@ -84,9 +84,9 @@ proof fn the_past_stays_true(before: Replay, after: Replay, events: [Event]) {
     what_lasted_stays(
       before.log,
       events,
-      :standoff(standoff.circle),
-      standoff.closed,
-      standoff.end,
+      standoff.stretch.head,
+      standoff.stretch.start,
+      standoff.stretch.end(),
       before.now,
       after.now,
     )
