@@ -89,8 +89,15 @@ pub fn Causes.add_rescue(edit self, event: Event, place: Place?) {
   @rescues.push(Rescue { event, place })
 }
 
-// For each standoff, the first robot of its circle that was rescued at the time that it ended.
-pub fn Causes.rescued_robots(self) -> List<Robot?> {
+// How a standoff ended, and what came after it.
+pub data Aftermath {
+  standoff: read Standoff,
+  rescued: Robot?,   // the first robot of its circle that was rescued at the time that it ended
+  again: Duration?,  // from its end until a robot of its circle is next in one
+}
+
+// By jam and time, the first robot that was rescued from that jam's circle.
+fn Causes.first_rescued(self) -> Map<(JamId, Moment), Robot> {
   var first = Map<(JamId, Moment), Robot>()
   for rescue in @rescues {
     if rescue.place is some(place) and place.role is :in_circle {
@@ -98,23 +105,20 @@ pub fn Causes.rescued_robots(self) -> List<Robot?> {
     }
   }
 
-  @standoffs.map(standoff => if standoff.is_over {
-    first.get((standoff.jam, standoff.stretch.end()))
-  } else {
-    none
-  })
+  first
 }
 
-// For each standoff, the time from its end until a robot of its circle is next in one. A robot is
-// in one circle at a time, so its next circle is the next in the list that has it.
-pub fn Causes.times_until_again(self) -> List<Duration?> {
-  var gaps = List<Duration?>(), next_start = Map<Robot, Moment>()
+// There's one for each standoff, with the last to end first. A robot is in one circle at a time, so
+// its next circle is the next in `standoffs` that has it.
+pub fn Causes.aftermaths(self) -> List<Aftermath> {
+  first_rescued = @first_rescued()
+  var aftermaths = List<Aftermath>(), next_start = Map<Robot, Moment>()
   for standoff in reverse @standoffs {
-    next = standoff.circle().robots
-      .filter_map(robot => next_start.put(robot, standoff.stretch.start))
-      .min()
-    gaps.push(next.map(start => start - standoff.stretch.end()))
+    (start, end) = (standoff.stretch.start, standoff.stretch.end())
+    rescued = if standoff.is_over { first_rescued.get((standoff.jam, end)) } else { none }
+    next = standoff.circle().robots.filter_map(robot => next_start.put(robot, start)).min()
+    aftermaths.push(Aftermath { standoff, rescued, again: next.map(time => time - end) })
   }
 
-  gaps.reversed()
+  aftermaths
 }

@@ -1,10 +1,11 @@
 // The report on what caused a log's waiting, and on whether its rescues helped.
 import unicode
-import ./causes { Rescue, Role, Standoff }
+import ./causes { Aftermath, Rescue, Role, Stalls }
 import ./events { Robot }
 import ./ledger { Ledger, Waiting }
 import ./replay { Findings }
 import ./report { circle_cell }
+import ./tables { ranked_table, tally }
 import ./wording { Wording, amount, jam_number, span }
 
 data Shares { circles: Waiting = 0, stalled: Waiting = 0, free: Waiting = 0 }
@@ -43,85 +44,86 @@ fn totals(ledger: Ledger) -> Text {
   )
 }
 
-// The title counts all of the rows. `rows` begins with the headings, and then has those that are
-// shown. `tally` adds up the rows from a position on.
-fn section(
-  title: Str,
-  size: Int,
-  rows: [List<Text>],
-  alignments: [unicode.Align],
-  tally: fn(Int) -> Text,
-) -> Text {
-  if size == 0 { return "" }
-  shown = rows.size - 1
-  var text = "\n{title}: {tally(0)}\n{unicode.format_table(rows, alignments)}"
-  if shown < size { text.add("Not shown: {tally(shown)}\n") }
-  text
+fn ended_cell(aftermath: Aftermath, words: Wording) -> Text {
+  if aftermath.rescued is some(robot) { return "rescue of {words.robot(robot)}" }
+  if aftermath.standoff.is_over { "otherwise" } else { "not yet" }
 }
 
-fn tally(noun: Str, amounts: [Waiting]) -> Text {
-  "{amounts.size.with_noun(noun)}, {amount(amounts.sum())} of waiting"
-}
-
-fn ended_cell(standoff: Standoff, rescued: Robot?, words: Wording) -> Text {
-  if rescued is some(robot) { return "rescue of {words.robot(robot)}" }
-  if standoff.is_over { "otherwise" } else { "not yet" }
+fn standoff_row(aftermath: Aftermath, waiting: Waiting, words: Wording) -> List<Text> {
+  standoff = aftermath.standoff
+  [
+    "{jam_number(standoff.jam)}",
+    words.time(standoff.stretch.start),
+    span(standoff.stretch.lasted),
+    amount(waiting),
+    "{standoff.stretch.square}",
+    circle_cell(standoff.circle(), words),
+    ended_cell(aftermath, words),
+    aftermath.again.map(gap => span(gap)) else "-",
+  ]
 }
 
 fn standoff_table(findings: Findings, top: Int, words: Wording) -> Text {
-  standoffs = findings.causes.standoffs
-  waiting = standoffs.map(
-    standoff => findings.ledger.put_down_to(:circle(standoff.jam, standoff.stretch.start))
+  var ranked = findings.causes.aftermaths().map(aftermath => {
+    standoff = aftermath.standoff
+    (findings.ledger.put_down_to(:circle(standoff.jam, standoff.stretch.start)), aftermath)
+  })
+
+  ranked.sort_by(((waiting, aftermath)) => {
+    (-waiting, aftermath.standoff.stretch.start, Int(aftermath.standoff.jam))
+  })
+
+  ranked_table(
+    "Standoffs",
+    [
+      :right("Jam"),
+      :left("Closed"),
+      :right("Stood"),
+      :right("Waiting"),
+      :left("At"),
+      :left("Circle"),
+      :left("Ended"),
+      :right("Again"),
+    ],
+    ranked,
+    top,
+    row: ((waiting, aftermath)) => standoff_row(aftermath, waiting, words),
+    sum_up: circles => tally("circle", circles),
   )
-  rescued = findings.causes.rescued_robots()
-  again = findings.causes.times_until_again()
+}
 
-  var ranked = List.filled_by(standoffs.size, at => at)
-  ranked.sort_by(at => (-waiting[at], standoffs[at].stretch.start, Int(standoffs[at].jam)))
-  amounts = ranked.map(at => waiting[at])
-
-  var rows: List<List<Text>> = [
-    ["Jam", "Closed", "Stood", "Waiting", "At", "Circle", "Ended", "Again"],
+fn stalled_row(robot: Robot, stalls: Stalls, waiting: Waiting, words: Wording) -> List<Text> {
+  [
+    words.robot(robot),
+    "{stalls.count}",
+    amount(waiting),
+    span(stalls.longest.lasted),
+    "{jam_number(stalls.jam)}",
+    words.time(stalls.longest.start),
+    "{stalls.longest.square}",
   ]
-  for at in ranked.first_items(top) {
-    standoff = standoffs[at]
-    rows.push([
-      "{jam_number(standoff.jam)}",
-      words.time(standoff.stretch.start),
-      span(standoff.stretch.lasted),
-      amount(waiting[at]),
-      "{standoff.stretch.square}",
-      circle_cell(standoff.circle(), words),
-      ended_cell(standoff, rescued[at], words),
-      again[at].map(gap => span(gap)) else "-",
-    ])
-  }
-
-  alignments: List<unicode.Align> = [:right, :left, :right, :right, :left, :left, :left, :right]
-  section("Standoffs", ranked.size, rows, alignments, from => tally("circle", amounts[from..]))
 }
 
 fn stalled_table(findings: Findings, top: Int, words: Wording) -> Text {
-  var ranked = findings.causes.stalls.keys()
-  ranked.sort_by(robot => (-findings.ledger.put_down_to(:stalled(robot)), Int(robot)))
-  amounts = ranked.map(robot => findings.ledger.put_down_to(:stalled(robot)))
-
-  var rows: List<List<Text>> = [["Robot", "Stalls", "Waiting", "Longest", "Jam", "Began", "At"]]
-  for rank, robot in ranked.first_items(top) {
-    stalls = findings.causes.stalls[robot]
-    rows.push([
-      words.robot(robot),
-      "{stalls.count}",
-      amount(amounts[rank]),
-      span(stalls.longest.lasted),
-      "{jam_number(stalls.jam)}",
-      words.time(stalls.longest.start),
-      "{stalls.longest.square}",
-    ])
-  }
-
-  alignments: List<unicode.Align> = [:left, :right, :right, :right, :right]
-  section("Stalled robots", ranked.size, rows, alignments, from => tally("robot", amounts[from..]))
+  stalls = findings.causes.stalls
+  var ranked = stalls.map((robot, _) => (findings.ledger.put_down_to(:stalled(robot)), robot))
+  ranked.sort_by(((waiting, robot)) => (-waiting, Int(robot)))
+  ranked_table(
+    "Stalled robots",
+    [
+      :left("Robot"),
+      :right("Stalls"),
+      :right("Waiting"),
+      :right("Longest"),
+      :right("Jam"),
+      :left("Began"),
+      :left("At"),
+    ],
+    ranked,
+    top,
+    row: ((waiting, robot)) => stalled_row(robot, stalls[robot], waiting, words),
+    sum_up: robots => tally("robot", robots),
+  )
 }
 
 table role_cell(role: Role) -> Str {
@@ -142,11 +144,14 @@ fn rescue_table(rescues: [Rescue], top: Int, words: Wording) -> Text {
     (rescue.place is none, -(rescue.place?.after.micros() else 0), rescue.event.line)
   })
 
-  var rows: List<List<Text>> = [["Line", "Time", "Robot", "Jam", "After", "Was"]]
-  for rescue in ranked.first_items(top) { rows.push(rescue_row(rescue, words)) }
-
-  alignments: List<unicode.Align> = [:right, :left, :left, :right, :right]
-  section("Rescues", ranked.size, rows, alignments, from => ranked[from..].size.with_noun("rescue"))
+  ranked_table(
+    "Rescues",
+    [:right("Line"), :left("Time"), :left("Robot"), :right("Jam"), :right("After"), :left("Was")],
+    ranked,
+    top,
+    row: rescue => rescue_row(rescue, words),
+    sum_up: counted => counted.size.with_noun("rescue"),
+  )
 }
 
 // Each table has at most `top` rows, and adds up the rest.

@@ -5,6 +5,7 @@ import ./groups { Circle, Head }
 import ./jams { Jam }
 import ./ledger { JamId, Ledger, Waiting }
 import ./replay { Findings }
+import ./tables { ranked_table, tally, waiting_in }
 import ./wording { Wording, amount, full_time, jam_number, span }
 
 table Kind | title: Str                     | head_column: Str {
@@ -113,22 +114,24 @@ fn jam_table(
   words: Wording,
 ) -> Text {
   var ranked = jams_in(:by_head(kind), findings, stations)
-  if ranked.is_empty() { return "" }
   ranked.sort_by(((waiting, _)) => -waiting)
-
-  var rows: List<List<Text>> = [
-    ["Jam", "Began", "Lasted", "Peak", "Waiting", "At", kind.head_column, "Outcome"],
-  ]
-  shown = min(top, ranked.size)
-  for (_, id) in ranked[..shown] {
-    rows.push(jam_row(findings.jams[Int(id)], findings.ledger, words))
-  }
-
-  var text = "\n{kind.title}: {tally(ranked)}\n"
-  text.add(unicode.format_table(rows, [:right, :left, :right, :right, :right]))
-  if shown < ranked.size { text.add("Not shown: {tally(ranked[shown..])}\n") }
-
-  text
+  ranked_table(
+    kind.title,
+    [
+      :right("Jam"),
+      :left("Began"),
+      :right("Lasted"),
+      :right("Peak"),
+      :right("Waiting"),
+      :left("At"),
+      :left(kind.head_column),
+      :left("Outcome"),
+    ],
+    ranked,
+    top,
+    row: ((_, id)) => jam_row(findings.jams[Int(id)], findings.ledger, words),
+    sum_up: jams => tally("jam", jams),
+  )
 }
 
 fn station_row(station: Square, lines: [(Waiting, JamId)], jams: [Jam]) -> List<Text> {
@@ -145,29 +148,17 @@ fn station_row(station: Square, lines: [(Waiting, JamId)], jams: [Jam]) -> List<
 
 fn station_table(findings: Findings, stations: Set<Square>, top: Int) -> Text {
   lines = jams_in(:at_stations, findings, stations)
-  if lines.is_empty() { return "" }
   by_station = lines.group_by(((_, id)) => findings.jams[Int(id)].listed_under.square)
   var ranked = by_station.map((station, its_lines) => (station, waiting_in(its_lines)))
   ranked.sort_by(((station, waiting)) => (-waiting, station.x, station.y))
-
-  var rows: List<List<Text>> = [["Station", "Jams", "Waiting", "Longest", "Jam"]]
-  shown = min(top, ranked.size)
-  for (station, _) in ranked[..shown] {
-    rows.push(station_row(station, by_station[station], findings.jams))
-  }
-
-  var text = "\nLines at stations: {tally(lines)}\n"
-  text.add(unicode.format_table(rows, [:left, :right, :right, :right, :right]))
-  rest = ranked[shown..].flat_map(((station, _)) => by_station[station])
-  if not rest.is_empty() { text.add("Not shown: {tally(rest)}\n") }
-
-  text
-}
-
-fn waiting_in(jams: [(Waiting, JamId)]) -> Waiting { jams.sum(((waiting, _)) => waiting) }
-
-fn tally(jams: [(Waiting, JamId)]) -> Text {
-  "{jams.size.with_noun("jam")}, {amount(waiting_in(jams))} of waiting"
+  ranked_table(
+    "Lines at stations",
+    [:left("Station"), :right("Jams"), :right("Waiting"), :right("Longest"), :right("Jam")],
+    ranked,
+    top,
+    row: ((station, _)) => station_row(station, by_station[station], findings.jams),
+    sum_up: rows => tally("jam", rows.flat_map(((station, _)) => by_station[station])),
+  )
 }
 
 fn period(events: [Event]) -> Text {
