@@ -4,7 +4,6 @@ import ./causes { Aftermath, Rescue, Role, Stalls }
 import ./events { Robot }
 import ./ledger { Ledger, Waiting }
 import ./replay { Findings }
-import ./report { circle_cell }
 import ./tables { ranked_table, tally }
 import ./wording { Wording, amount, jam_number, span }
 
@@ -57,7 +56,7 @@ fn standoff_row(aftermath: Aftermath, waiting: Waiting, words: Wording) -> List<
     span(standoff.stretch.lasted),
     amount(waiting),
     "{standoff.stretch.square}",
-    circle_cell(standoff.circle(), words),
+    words.short_circle(standoff.circle()),
     ended_cell(aftermath, words),
     aftermath.again.map(gap => span(gap)) else "-",
   ]

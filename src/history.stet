@@ -9,7 +9,7 @@ import ./jams { Jam }
 import ./ledger { JamId, Ledger }
 import ./narration { Scene }
 import ./replay { Findings, replay_all }
-import ./wording { Wording, amount, jam_number, series, span }
+import ./wording { Wording, amount, jam_number, outcome, series, span }
 
 pub data NoSuchJam { number: Int }
 
@@ -40,7 +40,7 @@ fn heading(jam: Jam, ledger: Ledger, words: Wording) -> Text {
 
   period = "{words.time(jam.start)} to {words.time(jam.end)} ({span(jam.lasted())})"
   size = "up to {jam.peak.with_noun("robot")}, {amount(ledger.charged_to(jam.id))} of waiting"
-  "Jam {jam_number(jam.id)}: {what} at {jam.listed_under.square}\n{period}, {size}, {jam.outcome()}\n"
+  "Jam {jam_number(jam.id)}: {what} at {jam.listed_under.square}\n{period}, {size}, {outcome(jam)}\n"
 }
 
 fn head_cell(group: Group, words: Wording) -> Text {

@@ -4,7 +4,6 @@ import ./changes { Change, main_partner }
 import ./events { Square }
 import ./groups { Group, Head }
 import ./ledger { JamId, Waiting }
-import ./wording { jam_number }
 
 pub type Ending = released | joined(JamId) | unfinished
 
@@ -151,13 +150,3 @@ pub fn Jam.record(edit self, change: Change, time: Moment, edit blockages: Block
 pub fn Jam.lasted(self) -> Duration { @end - @start }
 
 pub fn Jam.count_rescue(edit self) { @rescues += 1 }
-
-pub fn Jam.outcome(self) -> Text {
-  ending: Text = match @ending {
-    :released => "released"
-    :joined(other) => "joined jam {jam_number(other)}"
-    :unfinished => "unreleased"
-  }
-
-  if @rescues == 0 { ending } else { "{ending} after {@rescues.with_noun("rescue")}" }
-}

@@ -1,12 +1,12 @@
 // The report on a whole log: its totals, its worst jams of each kind, and the lines at stations.
 import unicode
 import ./events { Event, Evidence, Square }
-import ./groups { Circle, Head }
+import ./groups { Head }
 import ./jams { Jam }
 import ./ledger { JamId, Ledger, Waiting }
 import ./replay { Findings }
 import ./tables { ranked_table, tally, waiting_in }
-import ./wording { Wording, amount, full_time, jam_number, span }
+import ./wording { Wording, amount, full_time, jam_number, outcome, span }
 
 table Kind | title: Str                     | head_column: Str {
   standoff | "Standoffs"                    | "Circle"
@@ -76,18 +76,9 @@ pub proof fn no_jam_is_lost_or_counted_twice(findings: Findings, stations: Set<S
   prove listed == entries_of(filed, findings.ledger)
 }
 
-// A longer circle is cut short in the table, and is given in full in the jam's history.
-const max_circle_names = 4
-
-pub fn circle_cell(circle: Circle, words: Wording) -> Text {
-  names = circle.robots.first_items(max_circle_names).map(robot => words.robot(robot))
-  more = circle.robots.size - names.size
-  if more > 0 { "{names.join(" ")} +{more}" } else { names.join(" ") }
-}
-
 fn head_cell(head: Head, words: Wording) -> Text {
   match head {
-    :standoff(circle) => circle_cell(circle, words)
+    :standoff(circle) => words.short_circle(circle)
     :stalled(robot) => words.robot(robot)
     :free(_) => "a grant"
   }
@@ -102,7 +93,7 @@ fn jam_row(jam: Jam, ledger: Ledger, words: Wording) -> List<Text> {
     amount(ledger.charged_to(jam.id)),
     "{jam.listed_under.square}",
     head_cell(jam.listed_under.head, words),
-    jam.outcome(),
+    outcome(jam),
   ]
 }
 

@@ -1,6 +1,8 @@
-// How times, durations and robots are written for people.
+// How times, durations, robots and jams are written for people.
 import time
 import ./events { Evidence, Names, Robot }
+import ./groups { Circle }
+import ./jams { Jam }
 import ./ledger { JamId, Waiting }
 
 // Jams are shown counting from 1.
@@ -39,6 +41,16 @@ pub fn series(items: [Text]) -> Text {
   "{items[..items.size - 1].join(", ")} and {items[items.size - 1]}"
 }
 
+pub fn outcome(jam: Jam) -> Text {
+  ending: Text = match jam.ending {
+    :released => "released"
+    :joined(other) => "joined jam {jam_number(other)}"
+    :unfinished => "unreleased"
+  }
+
+  if jam.rescues == 0 { ending } else { "{ending} after {jam.rescues.with_noun("rescue")}" }
+}
+
 // The wording that depends on the log.
 pub type Wording { names: Names, pub readonly only_day: time.Date? }
 
@@ -57,4 +69,13 @@ pub fn Wording.robot(self, robot: Robot) -> Str { @names.of(robot) }
 
 pub fn Wording.robots(self, robots: [Robot]) -> Text {
   series(robots.map(robot => Text(@robot(robot))))
+}
+
+// A longer circle is cut short in a table, and is given in full in the jam's history.
+const max_circle_names = 4
+
+pub fn Wording.short_circle(self, circle: Circle) -> Text {
+  names = circle.robots.first_items(max_circle_names).map(robot => @robot(robot))
+  more = circle.robots.size - names.size
+  if more > 0 { "{names.join(" ")} +{more}" } else { names.join(" ") }
 }
