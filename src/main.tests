@@ -1,6 +1,7 @@
 // Runs the real main on a simulated machine. This file tests what all the commands share: input,
 // errors, faults and exit codes. Each command's own output is tested in a main_*.tests file.
 import server/scenarios { CommandResult, run_command, start_command }
+import ./samples { example }
 
 const one_grant = "time,event,robot,x,y\r\n2027-01-05T08:00:00Z,grant,R1,0,0\r\n"
 
@@ -94,5 +95,15 @@ test "a double hold is reported, however close together its times are" with scen
     )
     run = run_command("report -", input: "{one_grant}{lines}")
     expect run.exit_code == 1 and run.stdout.contains("R2 got it while R1 held it")
+  })
+}
+
+const readme: [u8] = embed "../README.md"
+
+test "the report and the history in README.md are what the example gives" with scenarios {
+  with_tool(() => {
+    run = run_command(each("report -", "history - 1"), input: example)
+    indented = run.stdout.lines().map(line => if line.is_empty() { "\n" } else { "    {line}\n" })
+    expect run.exit_code == 0 and readme.contains(":\n\n{indented.join("")}\n")
   })
 }

@@ -1,7 +1,7 @@
 // Runs `gridlock history` from its command line to its output.
 import server/scenarios { CommandResult, run_command }
 import ./main { legend, refused, with_tool }
-import ./samples { csv_of, timeouts }
+import ./samples { csv_of, example, timeouts }
 
 test "history says when there's nothing to tell" with scenarios {
   with_tool(() => {
@@ -9,8 +9,6 @@ test "history says when there's nothing to tell" with scenarios {
     expect run_command("history log.csv 1") == refused("there's no jam 1: the log has 0 jams")
   })
 }
-
-const example: [u8] = embed "../examples/crossing.csv"
 
 test "the example's standoff grows, is joined, is rescued and breaks apart" with scenarios {
   with_tool(() => {

@@ -82,3 +82,5 @@ pub const false_circle = """
   23 R3 release 1,2
   23 R1 grant 1,2
   """
+
+pub const example: [u8] = embed "../examples/crossing.csv"
